@@ -1,0 +1,41 @@
+// An object in the landscape: a row of letter tiles.
+import ./grid { Direction, Square }
+import ./words { Kind, Word }
+
+// `start` is the square of its first letter.
+pub data Thing { word: Word, start: Square }
+
+pub fn Thing.kind(self) -> Kind { @word.kind() }
+
+pub fn Thing.square_at(self, offset: Int) -> Square {
+  Square { column: @start.column + offset, row: @start.row }
+}
+
+pub fn Thing.last_square(self) -> Square { @square_at(@word.size() - 1) }
+
+// The column just past its last letter.
+fn Thing.end(self) -> Int { @start.column + @word.size() }
+
+pub fn Thing.covers(self, square: Square) -> Bool {
+  square.row == @start.row and @start.column <= square.column < @end()
+}
+
+pub fn Thing.overlaps(self, other: Thing) -> Bool {
+  @start.row == other.start.row and @start.column < other.end() and other.start.column < @end()
+}
+
+pub fn Thing.moved(self, direction: Direction) -> Thing {
+  Thing { word: @word, start: @start.toward(direction) }
+}
+
+table can_rest_on(top: Kind, bottom: Kind) -> Bool {
+  :ground or :water | _       => false
+  _                 | :ground => true
+  _                 | _       => false
+}
+
+pub fn Thing.clashes_with(self, other: Thing) -> Bool {
+  @overlaps(other)
+    and not can_rest_on(@kind(), other.kind())
+    and not can_rest_on(other.kind(), @kind())
+}

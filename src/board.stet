@@ -9,6 +9,13 @@ pub type Refusal =
   | clash(Word, Word)  // These two can't share a square.
   | edge               // The traveler would be off the board.
   | no_footing(Word)   // The traveler can't stand on this.
+  | same_word
+  | unlisted(Text)
+  | no_room(Word)  // The square that it would grow into is occupied.
+
+// Takes the letter at `offset` from one word, and puts it into another with `gap` letters before
+// it.
+pub data Shift { giver: Size, offset: Size, receiver: Size, gap: Size }
 
 // A word keeps its place in `things` through every move, so moves name words by that index.
 pub type Board {
@@ -40,11 +47,19 @@ fn placing_refusal(grid: Grid, thing: Thing, others: [Thing]) -> Refusal? {
 
 fn standing_refusal(grid: Grid, things: [Thing], square: Square) -> Refusal? {
   if not grid.has(square) { return :edge }
-  thing = try things.first_where(each => each.covers(square) and not has_footing(each))
-  :no_footing(thing.word)
+  top = things[try top_at(things, square)]
+  if top.kind() is :ground | :shelter or top.is_afloat(things) {
+    none
+  } else {
+    :no_footing(top.word)
+  }
 }
 
-fn has_footing(thing: Thing) -> Bool { thing.kind() is :ground | :shelter }
+// Returns the index of the word that's uppermost on this square.
+fn top_at(things: [Thing], square: Square) -> Size? {
+  things.find_where(thing => thing.covers(square) and not thing.kind().is_flat)
+    else things.find_where(thing => thing.covers(square))
+}
 
 pub fn Board.is_won(self) -> Bool {
   @things.any(thing => thing.kind() is :shelter and thing.covers(@traveler))
@@ -52,11 +67,20 @@ pub fn Board.is_won(self) -> Bool {
 
 // Returns the index of the word that a step in this direction would move, if there is one.
 pub fn Board.moved_by_step(self, direction: Direction) -> Size? {
-  ahead = @traveler.toward(direction)
-  @things.find_where(thing => thing.covers(ahead) and thing.kind().is_movable)
+  ahead = try top_at(@things, @traveler.toward(direction))
+  thing = @things[ahead]
+  if thing.kind() is :water {
+    underfoot = try top_at(@things, @traveler)
+    if @things[underfoot].is_afloat(@things) { underfoot } else { none }
+  } else if thing.kind().is_movable and not thing.is_afloat(@things) {
+    ahead
+  } else {
+    none
+  }
 }
 
-// The traveler goes one square, and pushes what's there.
+// The traveler goes one square. That pushes a word that's there, or if it's open water, sails the
+// word that's underfoot.
 pub fn Board.step(self, direction: Direction) -> Board {
   var things = copy @things
   if @moved_by_step(direction) is some(index) {
@@ -76,4 +100,47 @@ fn Board.resting_place(self, index: Size, direction: Direction) -> Square {
   }
 
   thing.start
+}
+
+// Both words keep their first square, so they shrink and grow at their right ends. The giver
+// shrinks first.
+pub fn Board.shift(self, shift: Shift) -> Board {
+  require shift.giver < @things.size and shift.offset < @things[shift.giver].word.size()
+  require shift.receiver < @things.size and shift.gap <= @things[shift.receiver].word.size()
+
+  if shift.giver == shift.receiver { fail Refusal.same_word }
+  giver = @things[shift.giver].word
+  receiver = @things[shift.receiver]
+  shorter = listed(giver.without(shift.offset))
+  longer = listed(receiver.word.with_letter(giver.letters()[shift.offset], shift.gap))
+
+  var things = copy @things
+  things[shift.giver].word = shorter
+  needed = receiver.square_past_end()
+  if needed == @traveler or things.any(thing => thing.covers(needed)) {
+    fail Refusal.no_room(longer)
+  }
+
+  things[shift.receiver].word = longer
+  Board.new(@grid, things, @traveler)
+}
+
+fn listed(letters: [u8]) -> Word {
+  Word.find(letters) else fail Refusal.unlisted(letters.utf8_lossy())
+}
+
+// Returns each way to put this letter into another word that leaves both of them listed. There may
+// be no room for some of them.
+pub fn Board.shifts_of(self, giver: Size, offset: Size) -> List<Shift> {
+  var shifts = List<Shift>()
+  word = @things[giver].word
+  if Word.find(word.without(offset)) is none { return shifts }
+  for receiver, thing in @things {
+    if receiver == giver { continue }
+    for gap in thing.word.gaps_for(word.letters()[offset]) {
+      shifts.push(Shift { giver, offset, receiver, gap })
+    }
+  }
+
+  shifts
 }

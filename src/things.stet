@@ -12,6 +12,7 @@ pub fn Thing.square_at(self, offset: Int) -> Square {
 }
 
 pub fn Thing.last_square(self) -> Square { @square_at(@word.size() - 1) }
+pub fn Thing.square_past_end(self) -> Square { @square_at(@word.size()) }
 
 // The column just past its last letter.
 fn Thing.end(self) -> Int { @start.column + @word.size() }
@@ -31,6 +32,7 @@ pub fn Thing.moved(self, direction: Direction) -> Thing {
 table can_rest_on(top: Kind, bottom: Kind) -> Bool {
   :ground or :water | _       => false
   _                 | :ground => true
+  :floats           | :water  => true
   _                 | _       => false
 }
 
@@ -38,4 +40,9 @@ pub fn Thing.clashes_with(self, other: Thing) -> Bool {
   @overlaps(other)
     and not can_rest_on(@kind(), other.kind())
     and not can_rest_on(other.kind(), @kind())
+}
+
+// A word that floats is afloat as soon as one of its tiles is on water.
+pub fn Thing.is_afloat(self, things: [Thing]) -> Bool {
+  @kind() is :floats and things.any(thing => thing.kind() is :water and thing.overlaps(self))
 }

@@ -95,3 +95,27 @@ pub fn Word.letters(self) -> [u8] { @text().bytes }
 pub fn Word.size(self) -> Size { @letters().size }
 pub fn Word.family(self) -> Family { entries[@index].family }
 pub fn Word.kind(self) -> Kind { @family().kind }
+
+pub fn Word.without(self, offset: Size) -> List<u8> {
+  var letters = copy @letters()
+  _ = letters.remove(offset)
+  letters
+}
+
+pub fn Word.with_letter(self, letter: u8, gap: Size) -> List<u8> {
+  var letters = copy @letters()
+  letters.insert(gap, letter)
+  letters
+}
+
+// Returns a gap for each listed word that this letter could make. Both sides of a letter that's the
+// same make the same word, so only the first counts.
+pub fn Word.gaps_for(self, letter: u8) -> List<Size> {
+  var gaps = List<Size>()
+  for gap in 0..=@size() {
+    is_repeat = gap > 0 and @letters()[gap - 1] == letter
+    if not is_repeat and Word.find(@with_letter(letter, gap)) is not none { gaps.push(gap) }
+  }
+
+  gaps
+}

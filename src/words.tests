@@ -21,3 +21,15 @@ test "every word is listed once, in capitals, and can be found" {
     expect word.size() >= 2 and word.letters().all(letter => letter is 'A'..='Z')
   }
 }
+
+fn gaps(text: Str, letter: u8) -> List<Size> {
+  (Word.find(text) else panic("unlisted")).gaps_for(letter)
+}
+
+test gaps {
+  "CAT", 'R'    => [2]
+  "CAT", 'Z'    => []
+  "NAIL", 'S'   => [0]
+  "FIR", 'E'    => [3]
+  "DESERT", 'S' => [2]
+}

@@ -1,4 +1,5 @@
 // A position in a scene, and the moves that lead from it to another.
+import ./fire
 import ./grid { Direction, Grid, Square }
 import ./things { Thing }
 import ./words { Word }
@@ -9,6 +10,7 @@ pub type Refusal =
   | clash(Word, Word)  // These two can't share a square.
   | edge               // The traveler would be off the board.
   | no_footing(Word)   // The traveler can't stand on this.
+  | too_hot(Word)      // The traveler would be beside this, and it's burning.
   | same_word
   | unlisted(Text)
   | no_room(Word)  // The square that it would grow into is occupied.
@@ -32,7 +34,10 @@ pub fn Board.new(grid: Grid, take things: List<Thing>, traveler: Square) -> Boar
     if placing_refusal(grid, thing, things[..index]) is some(refusal) { fail refusal }
   }
 
-  if standing_refusal(grid, things, traveler) is some(refusal) { fail refusal }
+  if standing_refusal(grid, things, fire.burning(things), traveler) is some(refusal) {
+    fail refusal
+  }
+
   Board { grid, things, traveler }
 }
 
@@ -45,14 +50,15 @@ fn placing_refusal(grid: Grid, thing: Thing, others: [Thing]) -> Refusal? {
   :clash(thing.word, other.word)
 }
 
-fn standing_refusal(grid: Grid, things: [Thing], square: Square) -> Refusal? {
+fn standing_refusal(grid: Grid, things: [Thing], alight: [Thing], square: Square) -> Refusal? {
   if not grid.has(square) { return :edge }
-  top = things[try top_at(things, square)]
-  if top.kind() is :ground | :shelter or top.is_afloat(things) {
-    none
-  } else {
-    :no_footing(top.word)
+  if top_at(things, square) is some(index) {
+    top = things[index]
+    has_footing = top.kind() is :ground | :shelter or top.is_afloat(things)
+    if not has_footing { return :no_footing(top.word) }
   }
+
+  :too_hot((try fire.heating(alight, square)).word)
 }
 
 // Returns the index of the word that's uppermost on this square.

@@ -129,3 +129,25 @@ test "a boat whose water has gone is pushed again" {
   aground = afloat.shift(Shift { giver: 0, offset: 1, receiver: 2, gap: 2 })
   expect picture(aground.after("u")) == "....Boat Book@... ........ ........ Cart...."
 }
+
+test "the squares beside a fire are too hot, but its corners aren't" {
+  camp = "@..... .Fire. ......"
+  expect after(camp, each("r", "d")) fails Refusal.too_hot(word("FIRE"))
+  expect after("...... Fire.@", "l") fails Refusal.too_hot(word("FIRE"))
+  expect after("...... Fire.@", "ul") == "....@. Fire.."
+}
+
+test "fire spreads along a chain of dry words, in whatever order they're listed" {
+  expect after("@.HayHedge .......Hay ......Fire", "r") fails Refusal.too_hot(word("HAY"))
+  expect after("@.HayHedge .......Oak ......Fire", "r") == ".@HayHedge .......Oak ......Fire"
+  expect after("@.Hay.... .....Fire", "r") == ".@Hay.... .....Fire"
+}
+
+test "a fire goes out with its spelling, and can't be lit beside the traveler" {
+  there = Shift { giver: 0, offset: 3, receiver: 2, gap: 3 }
+  doused = maps.read("FireHay.. Pin.....@").shift(there).after("ll")
+  expect picture(doused) == "Fir.Hay.. Pine..@.."
+
+  back = Shift { giver: 2, offset: 3, receiver: 0, gap: 3 }
+  expect doused.shift(back) fails Refusal.too_hot(word("HAY"))
+}

@@ -25,6 +25,19 @@ pub fn Thing.overlaps(self, other: Thing) -> Bool {
   @start.row == other.start.row and @start.column < other.end() and other.start.column < @end()
 }
 
+// Corners don't count, here or in `touches`.
+pub fn Thing.is_beside(self, square: Square) -> Bool {
+  if square.row == @start.row {
+    square.column == @start.column - 1 or square.column == @end()
+  } else {
+    (square.row - @start.row).abs() == 1 and @start.column <= square.column < @end()
+  }
+}
+
+pub fn Thing.touches(self, other: Thing) -> Bool {
+  Direction.all.any(direction => @moved(direction).overlaps(other))
+}
+
 pub fn Thing.moved(self, direction: Direction) -> Thing {
   Thing { word: @word, start: @start.toward(direction) }
 }

@@ -13,11 +13,14 @@ pub type Refusal =
   | too_hot(Word)      // The traveler would be beside this, and it's burning.
   | same_word
   | unlisted(Text)
-  | no_room(Word)  // The square that it would grow into is occupied.
+  | no_room(Word, Word)  // The first would grow into the second.
+  | traveler_in_the_way(Word)
 
 // Takes the letter at `offset` from one word, and puts it into another with `gap` letters before
 // it.
 pub data Shift { giver: Size, offset: Size, receiver: Size, gap: Size }
+
+pub type Action = step(Direction) | shift(Shift)
 
 // A word keeps its place in `things` through every move, so moves name words by that index.
 pub type Board {
@@ -67,16 +70,53 @@ fn top_at(things: [Thing], square: Square) -> Size? {
     else things.find_where(thing => thing.covers(square))
 }
 
-pub fn Board.is_won(self) -> Bool {
-  @things.any(thing => thing.kind() is :shelter and thing.covers(@traveler))
+pub fn Board.is_shelter(self, square: Square) -> Bool {
+  @things.any(thing => thing.kind() is :shelter and thing.covers(square))
 }
 
-// Returns the index of the word that a step in this direction would move, if there is one.
-pub fn Board.moved_by_step(self, direction: Direction) -> Size? {
-  ahead = try top_at(@things, @traveler.toward(direction))
+pub fn Board.is_won(self) -> Bool { @is_shelter(@traveler) }
+
+pub fn Board.play(self, action: Action) -> Board {
+  match action {
+    :step(direction) => @step(direction)
+    :shift(shift) => @shift(shift)
+  }
+}
+
+// A move is an action that changes a word or its place. Walking isn't one, so it costs nothing.
+pub fn Board.is_move(self, action: Action) -> Bool {
+  match action {
+    :step(direction) => @moved_by_step(@traveler, direction) is not none
+    :shift(_) => true
+  }
+}
+
+// Returns each square that the traveler can walk to, nearest first, with the last step of a
+// shortest walk there. That's none for the traveler's own square.
+pub fn Board.walks(self) -> Map<Square, Direction?> {
+  alight = fire.burning(@things)
+  var walks = Map<Square, Direction?>(), waiting = Deque<Square>()
+  walks[@traveler] = none
+  waiting.push_back(@traveler)
+  while waiting.pop_front() is some(square) {
+    for direction in Direction.all {
+      next = square.toward(direction)
+      if not walks.has(next) and standing_refusal(@grid, @things, alight, next) is none {
+        walks[next] = direction
+        waiting.push_back(next)
+      }
+    }
+  }
+
+  walks
+}
+
+// Returns the index of the word that a step from this square would move, if there is one.
+pub fn Board.moved_by_step(self, from: Square, direction: Direction) -> Size? {
+  ahead = try top_at(@things, from.toward(direction))
   thing = @things[ahead]
   if thing.kind() is :water {
-    underfoot = try top_at(@things, @traveler)
+    underfoot = try top_at(@things, from)
     if @things[underfoot].is_afloat(@things) { underfoot } else { none }
   } else if thing.kind().is_movable and not thing.is_afloat(@things) {
     ahead
@@ -89,7 +129,7 @@ pub fn Board.moved_by_step(self, direction: Direction) -> Size? {
 // word that's underfoot.
 pub fn Board.step(self, direction: Direction) -> Board {
   var things = copy @things
-  if @moved_by_step(direction) is some(index) {
+  if @moved_by_step(@traveler, direction) is some(index) {
     things[index].start = @resting_place(index, direction)
   }
 
@@ -123,9 +163,8 @@ pub fn Board.shift(self, shift: Shift) -> Board {
   var things = copy @things
   things[shift.giver].word = shorter
   needed = receiver.square_past_end()
-  if needed == @traveler or things.any(thing => thing.covers(needed)) {
-    fail Refusal.no_room(longer)
-  }
+  if top_at(things, needed) is some(index) { fail Refusal.no_room(longer, things[index].word) }
+  if needed == @traveler { fail Refusal.traveler_in_the_way(longer) }
 
   things[shift.receiver].word = longer
   Board.new(@grid, things, @traveler)

@@ -80,8 +80,9 @@ test "a word can't give a letter to itself" {
 }
 
 test "a word can't grow into a word, flat ground, the traveler or the edge" {
-  crowded = each("Brook@. CatOak.", "Brook@. CatSand", "Brook Cat@.")
-  expect shifted(crowded, 1, 2) fails Refusal.no_room(word("CART"))
+  expect shifted("Brook@ CatOak", 1, 2) fails Refusal.no_room(word("CART"), word("OAK"))
+  expect shifted("Brook@. CatSand", 1, 2) fails Refusal.no_room(word("CART"), word("SAND"))
+  expect shifted("Brook Cat@.", 1, 2) fails Refusal.traveler_in_the_way(word("CART"))
   expect shifted("Brook @.Cat", 1, 2) fails Refusal.off_board(word("CART"))
 }
 

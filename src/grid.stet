@@ -13,8 +13,17 @@ pub fn Square.toward(self, direction: Direction) -> Square {
   Square { column: @column + direction.columns, row: @row + direction.rows }
 }
 
+pub fn Square.before_step(self, direction: Direction) -> Square {
+  Square { column: @column - direction.columns, row: @row - direction.rows }
+}
+
 pub data Grid { columns: Size, rows: Size }
 
 pub fn Grid.has(self, square: Square) -> Bool {
   0 <= square.column < @columns and 0 <= square.row < @rows
 }
+
+pub fn Grid.area(self) -> Size { @columns * @rows }
+
+// Numbers the squares in reading order.
+pub fn Grid.index_of(self, square: Square) -> Size { square.row * @columns + square.column }

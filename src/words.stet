@@ -32,7 +32,7 @@ pub table Family | kind: Kind {
 table spellings(family: Family) -> Str {
   :stone    => """
     BLUFF BUTTE CAIRN CLIFF CORAL CRAG CRATER DAM FENCE GATE GRATE HILL MESA MOUNTAIN PEAK POST
-    RAIL RANGE RIDGE ROCK SINK SPIRE STAR STONE TOWER WALL WELL
+    RAIL RANGE RIDGE ROCK SINK SPIRE STAR STONE TOR TOWER WALL WELL
     """
   :tree     => "ASPEN BIRCH CACTUS CEDAR ELM FIR FOREST GROVE OAK PALM PINE PLANT TREE WILLOW YEW"
   :creature => """

@@ -17,7 +17,6 @@ pub fn Scene.start(self) -> Board {
 }
 
 pub fn Scene.next(self) -> Scene? { Scene.all.get(Int(self) + 1) }
-pub fn Scene.previous(self) -> Scene? { Scene.all.get(Int(self) - 1) }
 
 pub table story(scene: Scene) -> Str {
   :brook    => "I want to get HOME, but I can't swim, and that CAT won't budge. Press Space, and try taking the R out of the BROOK."

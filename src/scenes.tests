@@ -10,6 +10,6 @@ test "each scene can be solved in the moves that it shows, and no fewer" {
 }
 
 test "the scenes run from the first to the last" {
-  expect Scene.brook.previous() is none and Scene.brook.next() == :desert
-  expect Scene.home.previous() == :castle and Scene.home.next() is none
+  expect Scene.brook.next() == :desert
+  expect Scene.home.next() is none
 }

@@ -1,0 +1,144 @@
+// Draws a board. Each square has a row for its letter, and below that a row whose pattern shows how
+// the word behaves, so that the game can be played without colors.
+import extra/tui { Color, Frame, Style }
+import ./board { Board }
+import ./fire
+import ./grid { Grid, Square }
+import ./things { Thing }
+import ./words { Family }
+
+// A tile is three cells wide, and the fourth joins it to the next letter or parts it from the next
+// word.
+const square_width = 4
+const square_height = 2
+
+pub data Look { color: Color, pattern: Str }
+
+pub table look(family: Family) -> Look {
+  :stone    => Look { color: :rgb(148, 150, 158), pattern: "▀▀▀" }
+  :tree     => Look { color: :rgb(84, 160, 92), pattern: "▀█▀" }
+  :creature => Look { color: :rgb(198, 156, 122), pattern: "▛▀▜" }
+  :sweet    => Look { color: :rgb(244, 164, 200), pattern: "▀▀▀" }
+  :goods    => Look { color: :rgb(240, 234, 214), pattern: "═══" }
+  :roller   => Look { color: :rgb(200, 164, 250), pattern: "o o" }
+  :vessel   => Look { color: :rgb(128, 226, 220), pattern: "╰─╯" }
+  :flame    => Look { color: :rgb(255, 112, 56), pattern: "^^^" }
+  :tinder   => Look { color: :rgb(176, 172, 72), pattern: "\\|/" }
+  :water    => Look { color: :rgb(48, 108, 196), pattern: "~ ~" }
+  :ground   => Look { color: :rgb(204, 178, 112), pattern: ". ." }
+  :shelter  => Look { color: :rgb(255, 216, 72), pattern: "▌∩▐" }
+}
+
+pub const ink = Color.rgb(20, 22, 26)
+const white = Color.rgb(255, 255, 255)
+const grass = Color.rgb(26, 44, 34)
+const faint = Color.rgb(70, 98, 78)
+const scorched = Color.rgb(84, 30, 22)
+
+pub fn size(grid: Grid) -> (Size, Size) {
+  (grid.columns * square_width + 1, grid.rows * square_height)
+}
+
+pub fn draw(position: Board) -> Frame {
+  var frame = Frame.new(size(position.grid))
+  alight = fire.burning(position.things)
+  for row in 0..position.grid.rows {
+    for column in 0..position.grid.columns {
+      square = Square { column, row }
+      draw_earth(edit frame, square, is_hot: fire.heating(alight, square) is not none)
+    }
+  }
+
+  for thing in position.things.sorted_by(thing => not thing.kind().is_flat) {
+    family = if alight.has(thing) { Family.flame } else { thing.word.family() }
+    for offset in 0..thing.word.size() {
+      below = backdrop(position, alight, thing.square_at(offset))
+      draw_tile(edit frame, thing, offset, look(family), below)
+    }
+  }
+
+  draw_traveler(edit frame, position.traveler, backdrop(position, alight, position.traveler))
+  draw_covered_letters(edit frame, position)
+  frame
+}
+
+// Writes at a place inside a square, where (0, 0) is the top left of its tile.
+fn put(edit frame: Frame, square: Square, at: (Int, Int), text: Str, style: Style) {
+  frame.put(square.column * square_width + 1 + at.0, square.row * square_height + at.1, text, style)
+}
+
+fn backdrop(position: Board, alight: [Thing], square: Square) -> Color {
+  flat = position.things.first_where(thing => thing.kind().is_flat and thing.covers(square))
+  if flat is some(thing) { return look(thing.word.family()).color }
+  is_empty = not position.things.any(thing => thing.covers(square))
+  if is_empty and fire.heating(alight, square) is not none { scorched } else { grass }
+}
+
+fn draw_earth(edit frame: Frame, square: Square, is_hot: Bool) {
+  plain = Style { color: faint, background: grass }
+  put(edit frame, square, (-1, 0), "  ·  ", plain)
+  put(edit frame, square, (-1, 1), "     ", plain)
+  if is_hot {
+    hot = Style { color: look(:flame).color, background: scorched }
+    put(edit frame, square, (0, 0), " ^ ", hot)
+    put(edit frame, square, (0, 1), "   ", hot)
+  }
+}
+
+fn draw_tile(edit frame: Frame, thing: Thing, offset: Size, tile: Look, below: Color) {
+  square = thing.square_at(offset)
+  lettering = if thing.kind() is :water { white } else { ink }
+  face = Style { color: lettering, background: tile.color, bold: true }
+  base = Style {
+    color: if thing.kind().is_flat { lettering } else { tile.color },
+    background: below,
+  }
+
+  put(edit frame, square, (0, 0), " {Char(thing.word.letters()[offset])} ", face)
+  put(edit frame, square, (0, 1), tile.pattern, base)
+  if offset > 0 {
+    put(edit frame, square, (-1, 0), if thing.kind().is_flat { " " } else { "│" }, Style {
+      ..face,
+      bold: false,
+      color: faint,
+    })
+
+    put(edit frame, square, (-1, 1), " ", base)
+  } else {
+    // Without colors, nothing else would show where a word begins.
+    put(edit frame, square, (0, 0), "▏", Style { ..face, color: tile.color })
+  }
+}
+
+// The traveler is made of a name too.
+fn draw_traveler(edit frame: Frame, square: Square, below: Color) {
+  put(edit frame, square, (0, 0), "(I)", Style {
+    color: white,
+    background: :rgb(214, 40, 72),
+    bold: true,
+  })
+
+  put(edit frame, square, (0, 1), "/ \\", Style { color: white, background: below, bold: true })
+}
+
+// A letter that's under another word or the traveler shows in the lower row, so none seems lost.
+fn draw_covered_letters(edit frame: Frame, position: Board) {
+  for thing in position.things {
+    for offset, letter in thing.word.letters() {
+      square = thing.square_at(offset)
+      is_flat = thing.kind().is_flat
+      layers = position.things.count(other => other.covers(square))
+      if square == position.traveler or (is_flat and layers > 1) {
+        color = if thing.kind() is :water { white } else { ink }
+        style = Style { color, background: look(thing.word.family()).color }
+        put(
+          edit frame,
+          square,
+          (if is_flat { 1 } else { 0 }, 1),
+          "{Char(letter.lower_ascii())}",
+          style,
+        )
+      }
+    }
+  }
+}

@@ -1,0 +1,60 @@
+// What the traveler says about words, moves and refusals.
+import ./board { Board, Refusal, Shift }
+import ./words { Kind, Word }
+
+// Completes a sentence that begins with a word.
+pub table behavior(kind: Kind) -> Str {
+  :blocks  => "won't budge"
+  :slides  => "slides when it's pushed"
+  :rolls   => "rolls until something stops it"
+  :floats  => "floats"
+  :burns   => "burns"
+  :kindles => "catches fire from its neighbors"
+  :water   => "is too deep to wade"
+  :ground  => "can be walked on"
+  :shelter => "gives me shelter"
+}
+
+pub fn describe(word: Word) -> Text { "{word.text()} {behavior(word.kind())}." }
+
+pub fn refusal(reason: Refusal) -> Text {
+  match reason {
+    :off_board(word) => "The {word.text()} would go over the edge."
+    :clash(word, other) => clash(word, other)
+    :edge => "That's the edge of the world."
+    :no_footing(word) => match word.kind() {
+      :water => "I can't swim in the {word.text()}."
+      :burns => "I can't stand in the {word.text()}."
+      else => "The {word.text()} is solid. I can't stand there."
+    }
+    :too_hot(word) => "It's too hot to stand beside the burning {word.text()}."
+    :same_word => "A letter has to go to another word."
+    :unlisted(spelling) => "That would leave {spelling}, which isn't in the word list."
+    :no_room(word, other) => "There's no room for {word.text()}: the {other.text()} is in the way."
+    :traveler_in_the_way(word) => "There's no room for {word.text()}: I'm standing in the way."
+  }
+}
+
+fn clash(word: Word, other: Word) -> Text {
+  (top, bottom) = if word.kind() is :water { (other, word) } else { (word, other) }
+  if bottom.kind() is :water and not top.kind().is_flat {
+    "The {top.text()} wouldn't float on the {bottom.text()}."
+  } else {
+    "The {word.text()} and the {other.text()} can't share a square."
+  }
+}
+
+// Says what a shift has done, given the board that it led to.
+pub fn shifted(after: Board, shift: Shift) -> Text {
+  "{describe(after.things[shift.giver].word)} {describe(after.things[shift.receiver].word)}"
+}
+
+pub fn arrival(moves: Size, fewest: Size) -> Text {
+  verdict = if moves == fewest {
+    "It can't be done in fewer."
+  } else {
+    "It can be done in {fewest}."
+  }
+
+  "Shelter at last, in {moves.with_noun("move", "moves")}! {verdict}"
+}

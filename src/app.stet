@@ -1,16 +1,25 @@
 // The state of the interface, and what the player can do to it. It knows nothing about keys or the
 // screen.
-import ./board { Action }
+import ./board { Action, Board, Shift }
 import ./game { Game }
 import ./grid { Direction }
 import ./narration
 import ./scenes { Scene }
+import ./tiles { Tile }
 
 pub type Tone = plain | refusal | triumph
 pub data Note { text: Text, tone: Tone = :plain }
 
+// A letter that's being moved. It stays on the board until it's put down, so it can't be lost.
+pub data Lifted { from: Tile, shifts: List<Shift>, chosen: Size = 0 } where chosen < shifts.size
+
+pub fn Lifted.shift(self) -> Shift { @shifts[@chosen] }
+
+pub type Mode = walking | choosing(Tile) | placing(Lifted)
+
 pub type App {
   pub readonly game: Game,
+  pub readonly mode: Mode = :walking,
   // The fewest moves in which the player has solved each scene.
   pub readonly best: Map<Scene, Size> = Map(),
   // What the traveler has to say about the last action.
@@ -21,13 +30,92 @@ pub fn App.new() -> App { App { game: Game.new(:brook) } }
 
 pub fn App.open(edit self, scene: Scene) { self = App { game: Game.new(scene), best: @best } }
 
-pub fn App.step(edit self, direction: Direction) { _ = @play(:step(direction)) }
+// Moves the traveler, the cursor or the lifted letter.
+pub fn App.go(edit self, direction: Direction) {
+  match @mode {
+    :walking => _ = @play(:step(direction))
+    :choosing(tile) => @point_at(tile.toward(@game.board, direction))
+    :placing(lifted) => {
+      chosen = (lifted.chosen + direction.columns + direction.rows).floor_mod(lifted.shifts.size)
+      @hold(Lifted { ..lifted, chosen })
+    }
+  }
+}
+
+// Goes on to the next stage of moving a letter.
+pub fn App.confirm(edit self) {
+  match @mode {
+    :walking => if not @game.board.is_won() {
+      @point_at(tiles.nearest(@game.board, @game.board.traveler) else return)
+    }
+    :choosing(tile) => @lift(tile)
+    :placing(lifted) => if @play(:shift(lifted.shift())) { @mode = :walking }
+  }
+}
+
+pub fn App.cancel(edit self) {
+  match @mode {
+    :walking | :choosing(_) => (@mode, @note) = (:walking, none)
+    :placing(lifted) => @point_at(lifted.from)
+  }
+}
+
+pub fn App.jump_to(edit self, letter: u8) {
+  :choosing(tile) = @mode else return
+  @point_at(
+    tile.next_with_letter(@game.board, letter)
+      else return @refuse("There's no {Char(letter)} here.")
+  )
+}
+
+fn App.point_at(edit self, tile: Tile) {
+  @mode = :choosing(tile)
+  @note = Note { text: narration.pointing(@game.board.things[tile.thing].word, tile.offset) }
+}
+
+fn App.lift(edit self, tile: Tile) {
+  shifts = @game.board.shifts_of(tile.thing, tile.offset)
+  if shifts.is_empty() {
+    return @refuse(narration.cannot_lift(@game.board.things[tile.thing].word, tile.offset))
+  }
+
+  @hold(Lifted { from: tile, shifts })
+}
+
+// Says what putting the letter down here would do.
+fn App.hold(edit self, lifted: Lifted) {
+  @mode = :placing(lifted)
+  after = @game.board.shift(lifted.shift()) catch reason {
+    return @refuse(narration.refusal(reason))
+  }
+
+  @note = Note { text: narration.shifted(after, lifted.shift()) }
+}
+
+// Returns the board to draw and the tiles to mark. A lifted letter is shown where it would go, if
+// it's allowed there.
+pub fn App.shown(self) -> (Board, List<Tile>) {
+  match @mode {
+    :walking => (@game.board, [])
+    :choosing(tile) => (@game.board, [tile])
+    :placing(lifted) => {
+      shift = lifted.shift()
+      after = @game.board.shift(shift) catch _ {
+        return (@game.board, [lifted.from] + tiles.of_word(@game.board, shift.receiver))
+      }
+
+      (after, [Tile { thing: shift.receiver, offset: shift.gap }])
+    }
+  }
+}
+
+fn App.refuse(edit self, text: Str) { @note = Note { text, tone: :refusal } }
 
 // Returns whether the action was allowed.
 fn App.play(edit self, action: Action) -> Bool {
   if @game.board.is_won() { return false }
   @game.play(action) catch reason {
-    @note = Note { text: narration.refusal(reason), tone: :refusal }
+    @refuse(narration.refusal(reason))
     return false
   }
 
@@ -44,5 +132,6 @@ fn App.record_win(edit self) {
 }
 
 pub fn App.undo(edit self) {
+  @mode = :walking
   @note = if @game.undo() { none } else { Note { text: "There's no move to take back." } }
 }

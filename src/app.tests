@@ -10,9 +10,9 @@ fn App.solve(edit self) {
 
 test "the traveler says why a step is refused, until the next step" {
   var app = App.new()
-  app.step(:up)
+  app.go(:up)
   expect app.said() == "I can't swim in the BROOK."
-  app.step(:right)
+  app.go(:right)
   expect app.said() == ""
 }
 
@@ -22,7 +22,7 @@ test "a win ends the scene, and the best one is kept" {
   expect app.said() == "Shelter at last, in 2 moves! It can't be done in fewer."
 
   won = copy app.game.board
-  app.step(each(Direction.all))
+  app.go(each(Direction.all))
   expect app.game.board == won
 
   app.open(:brook)

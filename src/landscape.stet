@@ -5,6 +5,7 @@ import ./board { Board }
 import ./fire
 import ./grid { Grid, Square }
 import ./things { Thing }
+import ./tiles { Tile }
 import ./words { Family }
 
 // A tile is three cells wide, and the fourth joins it to the next letter or parts it from the next
@@ -60,6 +61,12 @@ pub fn draw(position: Board) -> Frame {
   draw_traveler(edit frame, position.traveler, backdrop(position, alight, position.traveler))
   draw_covered_letters(edit frame, position)
   frame
+}
+
+// Draws a tile on top of whatever covers it, in brackets.
+pub fn mark_tile(edit frame: Frame, position: Board, tile: Tile) {
+  style = Style { color: white, background: :rgb(176, 32, 200), bold: true }
+  put(edit frame, tile.square(position), (0, 0), "[{Char(tile.letter(position))}]", style)
 }
 
 // Writes at a place inside a square, where (0, 0) is the top left of its tile.

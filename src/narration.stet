@@ -44,6 +44,18 @@ fn clash(word: Word, other: Word) -> Text {
   }
 }
 
+// Describes the word under the cursor, and what it would be without that letter.
+pub fn pointing(word: Word, offset: Size) -> Text {
+  rest = Word.find(word.without(offset)) else return describe(word)
+  "{describe(word)} Without this {Char(word.letters()[offset])}, it's {rest.text()}."
+}
+
+pub fn cannot_lift(word: Word, offset: Size) -> Text {
+  rest = word.without(offset)
+  if Word.find(rest) is none { return refusal(:unlisted(rest.utf8_lossy())) }
+  "No other word here makes a listed word with that {Char(word.letters()[offset])}."
+}
+
 // Says what a shift has done, given the board that it led to.
 pub fn shifted(after: Board, shift: Shift) -> Text {
   "{describe(after.things[shift.giver].word)} {describe(after.things[shift.receiver].word)}"

@@ -1,7 +1,7 @@
 // What the screen shows, and what each key does.
 import extra/term_ui as ui
 import extra/tui { Frame, Key, Run, Style }
-import ./app { App, Note }
+import ./app { App, Lifted, Note }
 import ./grid { Direction }
 import ./landscape
 import ./scenes { Scene }
@@ -34,15 +34,26 @@ fn scene_page(edit app: App) {
   heading(app)
   ui.label("")
   ui.row(height: :fixed(board_rows + 1), gap: 2, () => {
-    ui.canvas(width: :fixed(board_columns), (edit frame) => {
-      frame.put_frame(0, 0, landscape.draw(app.game.board))
-    })
+    ui.canvas(width: :fixed(board_columns), (edit frame) => frame.put_frame(0, 0, picture(app)))
 
     ui.column(width: :fill, () => side_panel(app))
   })
 
   ui.column(height: :fixed(3), padding: (1, 0), () => speech(app))
-  walking_keys(edit app)
+
+  if pressed_arrow() is some(direction) { app.go(direction) }
+  match app.mode {
+    :walking => walking_keys(edit app)
+    :choosing(_) => choosing_keys(edit app)
+    :placing(lifted) => placing_keys(edit app, lifted)
+  }
+}
+
+fn picture(app: App) -> Frame {
+  (position, marked) = app.shown()
+  var frame = landscape.draw(position)
+  for tile in marked { landscape.mark_tile(edit frame, position, tile) }
+  frame
 }
 
 fn heading(app: App) {
@@ -110,8 +121,10 @@ fn pressed_arrow() -> Direction? {
   Direction.all.first_where(direction => ui.is_pressed(arrow(direction)))
 }
 
+fn is_confirmed() -> Bool { ui.is_pressed(:char(' ')) or ui.is_pressed(:enter) }
+fn is_canceled() -> Bool { ui.is_pressed(:escape) or ui.is_pressed(:backspace) }
+
 fn walking_keys(edit app: App) {
-  if pressed_arrow() is some(direction) { app.step(direction) }
   if ui.is_pressed(:char('u')) { app.undo() }
   if ui.is_pressed(:char('r')) { app.open(app.game.scene) }
   for scene in Scene.all {
@@ -119,13 +132,35 @@ fn walking_keys(edit app: App) {
   }
 
   if not app.game.board.is_won() {
-    key_row([("Arrows", "walk and push")])
+    key_row([("Arrows", "walk and push"), ("Space", "move a letter")])
+    if is_confirmed() { app.confirm() }
   } else if app.game.scene.next() is some(next) {
     key_row([("Enter", "go on to {next.title}")])
-    if ui.is_pressed(:enter) { app.open(next) }
+    if is_confirmed() { app.open(next) }
   } else {
     key_row([("The end.", "Can you earn a ★ in every scene?")])
   }
 
   key_row([("u", "undo"), ("r", "restart"), ("1-{Scene.all.size}", "scene"), ("q", "quit")])
+}
+
+fn choosing_keys(edit app: App) {
+  key_row([("Arrows", "choose a letter"), ("Space", "lift it")])
+  key_row([("a-z", "jump to that letter"), ("Esc", "go back to walking")])
+  for letter in "ABCDEFGHIJKLMNOPQRSTUVWXYZ".bytes {
+    if ui.is_pressed(:char(Char(letter))) or ui.is_pressed(:char(Char(letter.lower_ascii()))) {
+      app.jump_to(letter)
+    }
+  }
+
+  if is_confirmed() { app.confirm() }
+  if is_canceled() { app.cancel() }
+}
+
+fn placing_keys(edit app: App, lifted: Lifted) {
+  place = "choose a place ({lifted.chosen + 1} of {lifted.shifts.size})"
+  key_row([("Arrows", place), ("Space", "put it here")])
+  key_row([("Esc", "put it back")])
+  if is_confirmed() { app.confirm() }
+  if is_canceled() { app.cancel() }
 }

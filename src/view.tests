@@ -44,3 +44,43 @@ test "a screen of any size can be drawn, and q quits it" (columns: u8, rows: u8)
   _ = player.press("q")
   expect player.session.has_quit()
 }
+
+const escape = "\x1b"
+
+test "a letter is chosen, lifted, previewed and put down" {
+  var player = Player {}
+  expect player.press(" {right}").contains("Without this R, it's BOOK.")
+
+  preview = player.press(" ")
+  expect preview.contains("C │ A │[R]│ T") and preview.contains("Moves 0")
+
+  placed = player.press(" ")
+  expect placed.contains("C │ A │ R │ T") and placed.contains("B │ O │ O │ K")
+  expect placed.contains("Moves 1") and placed.contains("CART rolls")
+}
+
+test "the first scene is played to its end, and Enter opens the next" {
+  var player = Player {}
+  _ = player.press(" r  {right.repeat(4)}{up}{up}{left}{up.repeat(3)}")
+  won = player.press("{left.repeat(3)}{up}")
+  expect won.contains("Shelter at last, in 2 moves!") and won.contains("The Brook ★")
+  expect player.press("\r").contains("Someone has spelled this canyon wrong.")
+}
+
+test "Esc puts a lifted letter back" {
+  var player = Player {}
+  _ = player.press(" r ")
+  expect player.press(escape) == screen_after(" r")
+  expect player.press(escape) == screen_after("")
+}
+
+test "the traveler says why a letter can't be moved" {
+  expect screen_after(" k ").contains("That would leave BROO, which isn't in the word list.")
+  expect screen_after("  ").contains("No other word here makes a listed word with that B.")
+  expect screen_after(" z").contains("There's no Z here.")
+
+  crowded = screen_after("2 sss  ")
+  expect crowded.contains("There's no room for STABLE: the TOR is in the way.")
+  expect crowded.contains("Moves 0") and crowded.contains("(1 of 2)")
+  expect screen_after("2 sss {right} ").contains("DESERT can be walked on. SNAIL won't budge.")
+}

@@ -3,11 +3,12 @@
 import ./board { Action, Board, Shift }
 import ./game { Game }
 import ./grid { Direction }
+import ./hints { Hint }
 import ./narration
 import ./scenes { Scene }
 import ./tiles { Tile }
 
-pub type Tone = plain | refusal | triumph
+pub type Tone = plain | refusal | hint | triumph
 pub data Note { text: Text, tone: Tone = :plain }
 
 // A letter that's being moved. It stays on the board until it's put down, so it can't be lost.
@@ -17,9 +18,13 @@ pub fn Lifted.shift(self) -> Shift { @shifts[@chosen] }
 
 pub type Mode = walking | choosing(Tile) | placing(Lifted)
 
+// Help lasts until the next move.
+pub type Help = unasked | nudged | showing(Hint)
+
 pub type App {
   pub readonly game: Game,
   pub readonly mode: Mode = :walking,
+  pub readonly help: Help = :unasked,
   // The fewest moves in which the player has solved each scene.
   pub readonly best: Map<Scene, Size> = Map(),
   // What the traveler has to say about the last action.
@@ -46,7 +51,7 @@ pub fn App.go(edit self, direction: Direction) {
 pub fn App.confirm(edit self) {
   match @mode {
     :walking => if not @game.board.is_won() {
-      @point_at(tiles.nearest(@game.board, @game.board.traveler) else return)
+      @point_at(@hinted_tile() else tiles.nearest(@game.board, @game.board.traveler) else return)
     }
     :choosing(tile) => @lift(tile)
     :placing(lifted) => if @play(:shift(lifted.shift())) { @mode = :walking }
@@ -79,7 +84,8 @@ fn App.lift(edit self, tile: Tile) {
     return @refuse(narration.cannot_lift(@game.board.things[tile.thing].word, tile.offset))
   }
 
-  @hold(Lifted { from: tile, shifts })
+  hinted = shifts.find_where(shift => @help is :showing(hint) and hint.advice == :shift(shift))
+  @hold(Lifted { from: tile, shifts, chosen: hinted else 0 })
 }
 
 // Says what putting the letter down here would do.
@@ -96,7 +102,7 @@ fn App.hold(edit self, lifted: Lifted) {
 // it's allowed there.
 pub fn App.shown(self) -> (Board, List<Tile>) {
   match @mode {
-    :walking => (@game.board, [])
+    :walking => (@game.board, if @hinted_tile() is some(tile) { [tile] } else { [] })
     :choosing(tile) => (@game.board, [tile])
     :placing(lifted) => {
       shift = lifted.shift()
@@ -114,6 +120,7 @@ fn App.refuse(edit self, text: Str) { @note = Note { text, tone: :refusal } }
 // Returns whether the action was allowed.
 fn App.play(edit self, action: Action) -> Bool {
   if @game.board.is_won() { return false }
+  is_move = @game.board.is_move(action)
   @game.play(action) catch reason {
     @refuse(narration.refusal(reason))
     return false
@@ -121,6 +128,8 @@ fn App.play(edit self, action: Action) -> Bool {
 
   @note = none
   if action is :shift(shift) { @note = Note { text: narration.shifted(@game.board, shift) } }
+  if is_move or @game.board.is_won() { @help = :unasked }
+  if @help is :showing(_) { @ask_for_hint() }
   if @game.board.is_won() { @record_win() }
   true
 }
@@ -132,6 +141,23 @@ fn App.record_win(edit self) {
 }
 
 pub fn App.undo(edit self) {
-  @mode = :walking
+  (@mode, @help) = (:walking, :unasked)
   @note = if @game.undo() { none } else { Note { text: "There's no move to take back." } }
+}
+
+pub fn App.ask_for_hint(edit self) {
+  if @game.board.is_won() { return }
+  hint = hints.find(@game)
+  if @help is :unasked and narration.nudge(@game.board, hint) is some(text) {
+    (@note, @help) = (Note { text, tone: :hint }, :nudged)
+  } else {
+    @note = Note { text: narration.advice(@game.board, hint), tone: :hint }
+    @help = :showing(hint)
+  }
+}
+
+fn App.hinted_tile(self) -> Tile? {
+  :showing(hint) = @help else return none
+  :shift(shift) = hint.advice else return none
+  Tile { thing: shift.giver, offset: shift.offset }
 }

@@ -3,7 +3,7 @@
 import extra/tui { Color, Frame, Style }
 import ./board { Board }
 import ./fire
-import ./grid { Grid, Square }
+import ./grid { Direction, Grid, Square }
 import ./things { Thing }
 import ./tiles { Tile }
 import ./words { Family }
@@ -34,6 +34,7 @@ pub const ink = Color.rgb(20, 22, 26)
 const white = Color.rgb(255, 255, 255)
 const grass = Color.rgb(26, 44, 34)
 const faint = Color.rgb(70, 98, 78)
+const marker = Color.rgb(176, 32, 200)
 const scorched = Color.rgb(84, 30, 22)
 
 pub fn size(grid: Grid) -> (Size, Size) {
@@ -65,8 +66,21 @@ pub fn draw(position: Board) -> Frame {
 
 // Draws a tile on top of whatever covers it, in brackets.
 pub fn mark_tile(edit frame: Frame, position: Board, tile: Tile) {
-  style = Style { color: white, background: :rgb(176, 32, 200), bold: true }
+  style = Style { color: white, background: marker, bold: true }
   put(edit frame, tile.square(position), (0, 0), "[{Char(tile.letter(position))}]", style)
+}
+
+table arrow(direction: Direction) -> Str {
+  :up    => "↑"
+  :down  => "↓"
+  :left  => "←"
+  :right => "→"
+}
+
+// Draws an arrow in the lower row, where it hides no tile.
+pub fn mark_step(edit frame: Frame, square: Square, direction: Direction) {
+  style = Style { color: white, background: marker, bold: true }
+  put(edit frame, square, (2, 1), arrow(direction), style)
 }
 
 // Writes at a place inside a square, where (0, 0) is the top left of its tile.

@@ -1,5 +1,6 @@
 // What the traveler says about words, moves and refusals.
 import ./board { Board, Refusal, Shift }
+import ./hints { Hint }
 import ./words { Kind, Word }
 
 // Completes a sentence that begins with a word.
@@ -69,4 +70,29 @@ pub fn arrival(moves: Size, fewest: Size) -> Text {
   }
 
   "Shelter at last, in {moves.with_noun("move", "moves")}! {verdict}"
+}
+
+// Points toward a shift without giving it away. Other advice has nothing to hide.
+pub fn nudge(position: Board, hint: Hint) -> Text? {
+  :shift(shift) = hint.advice else return none
+  "Hint: the {position.things[shift.giver].word.text()} has a letter to spare. Press h again for more."
+}
+
+pub fn advice(position: Board, hint: Hint) -> Text {
+  match hint.advice {
+    :finish => "Hint: the way is clear. Follow the arrows."
+    :push(index, direction) =>
+      "Hint: push the {position.things[index].word.text()} {direction.name}."
+    :sail(index, direction) =>
+      "Hint: sail the {position.things[index].word.text()} {direction.name}."
+    :shift(shift) => {
+      giver = position.things[shift.giver].word
+      receiver = position.things[shift.receiver].word
+      letter = giver.letters()[shift.offset]
+      longer = receiver.with_letter(letter, shift.gap).utf8_lossy()
+      first = if hint.walk.is_empty() { "" } else { "follow the arrows, and then " }
+      "Hint: {first}move the {Char(letter)} from {giver.text()} to {receiver.text()}, to make {longer}."
+    }
+    :undo(count) => "There's no way to shelter from here. Press u to take back {count.with_noun("move", "moves")}."
+  }
 }

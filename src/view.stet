@@ -53,6 +53,10 @@ fn picture(app: App) -> Frame {
   (position, marked) = app.shown()
   var frame = landscape.draw(position)
   for tile in marked { landscape.mark_tile(edit frame, position, tile) }
+  if app.mode is :walking and app.help is :showing(hint) {
+    for (square, direction) in hint.walk { landscape.mark_step(edit frame, square, direction) }
+  }
+
   frame
 }
 
@@ -95,6 +99,7 @@ fn speech(app: App) {
   ui.text(note.text, style: match note.tone {
     :plain => Style {}
     :refusal => Style { color: :red }
+    :hint => Style { color: :cyan }
     :triumph => Style { color: :green, bold: true }
   })
 }
@@ -125,6 +130,7 @@ fn is_confirmed() -> Bool { ui.is_pressed(:char(' ')) or ui.is_pressed(:enter) }
 fn is_canceled() -> Bool { ui.is_pressed(:escape) or ui.is_pressed(:backspace) }
 
 fn walking_keys(edit app: App) {
+  if ui.is_pressed(:char('h')) { app.ask_for_hint() }
   if ui.is_pressed(:char('u')) { app.undo() }
   if ui.is_pressed(:char('r')) { app.open(app.game.scene) }
   for scene in Scene.all {
@@ -132,7 +138,7 @@ fn walking_keys(edit app: App) {
   }
 
   if not app.game.board.is_won() {
-    key_row([("Arrows", "walk and push"), ("Space", "move a letter")])
+    key_row([("Arrows", "walk and push"), ("Space", "move a letter"), ("h", "hint")])
     if is_confirmed() { app.confirm() }
   } else if app.game.scene.next() is some(next) {
     key_row([("Enter", "go on to {next.title}")])

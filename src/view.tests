@@ -84,3 +84,22 @@ test "the traveler says why a letter can't be moved" {
   expect crowded.contains("Moves 0") and crowded.contains("(1 of 2)")
   expect screen_after("2 sss {right} ").contains("DESERT can be walked on. SNAIL won't budge.")
 }
+
+test "a hint is first a nudge, then the answer, which Space carries out" {
+  var player = Player {}
+  expect player.press("2h").contains("the DESSERT has a letter to spare")
+  expect player.press("h").contains("move the S from DESSERT to NAIL, to make SNAIL.")
+  expect player.press("   ").contains("DESERT can be walked on. SNAIL won't budge.")
+  expect player.press("h").contains("Hint: push the TABLE down.")
+
+  // The hint follows the traveler, until the next move or an undo.
+  walked = player.press(left)
+  expect walked.contains("Hint: push the TABLE down.") and walked.contains("↑")
+  undone = player.press("u")
+  expect not undone.contains("Hint") and not undone.contains("↑")
+}
+
+test "a hint owns up to a dead end" {
+  expect screen_after("2{right.repeat(4)}h")
+    .contains("no way to shelter from here. Press u to take back 1 move.")
+}

@@ -25,6 +25,7 @@ pub type App {
   pub readonly game: Game,
   pub readonly mode: Mode = :walking,
   pub readonly help: Help = :unasked,
+  pub is_guide_open: Bool = false,
   // The fewest moves in which the player has solved each scene.
   pub readonly best: Map<Scene, Size> = Map(),
   // What the traveler has to say about the last action.

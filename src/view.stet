@@ -3,6 +3,7 @@ import extra/term_ui as ui
 import extra/tui { Frame, Key, Run, Style }
 import ./app { App, Lifted, Note }
 import ./grid { Direction }
+import ./guide
 import ./landscape
 import ./scenes { Scene }
 import ./words { Family }
@@ -23,11 +24,19 @@ pub fn show(edit app: App) {
       ui.text("Make the terminal at least {screen_columns} by {screen_rows}, or press q to quit.")
     } else {
       margins = ((columns - screen_columns) / 2, (rows - screen_rows) / 2)
-      ui.column(height: :fill, padding: margins, () => scene_page(edit app))
+      ui.column(height: :fill, padding: margins, () => {
+        if app.is_guide_open { guide_page(edit app) } else { scene_page(edit app) }
+      })
     }
   })
 
   if ui.is_pressed(:char('q')) { ui.quit() }
+}
+
+fn guide_page(edit app: App) {
+  ui.panel("Rules and word list", height: :fill, () => guide.show())
+  key_row([("Up and Down", "scroll"), ("Esc", "go back")])
+  if is_canceled() or ui.is_pressed(:char('?')) { app.is_guide_open = false }
 }
 
 fn scene_page(edit app: App) {
@@ -131,6 +140,7 @@ fn is_canceled() -> Bool { ui.is_pressed(:escape) or ui.is_pressed(:backspace) }
 
 fn walking_keys(edit app: App) {
   if ui.is_pressed(:char('h')) { app.ask_for_hint() }
+  if ui.is_pressed(:char('?')) { app.is_guide_open = true }
   if ui.is_pressed(:char('u')) { app.undo() }
   if ui.is_pressed(:char('r')) { app.open(app.game.scene) }
   for scene in Scene.all {
@@ -147,7 +157,13 @@ fn walking_keys(edit app: App) {
     key_row([("The end.", "Can you earn a ★ in every scene?")])
   }
 
-  key_row([("u", "undo"), ("r", "restart"), ("1-{Scene.all.size}", "scene"), ("q", "quit")])
+  key_row([
+    ("u", "undo"),
+    ("r", "restart"),
+    ("1-{Scene.all.size}", "scene"),
+    ("?", "rules and word list"),
+    ("q", "quit"),
+  ])
 }
 
 fn choosing_keys(edit app: App) {

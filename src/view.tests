@@ -1,9 +1,11 @@
 // A Session runs the view with no terminal.
+import ./words { Word }
 
 const up = "\x1b[A"
 const down = "\x1b[B"
 const right = "\x1b[C"
 const left = "\x1b[D"
+const escape = "\x1b"
 
 type Player { app: App = App.new(), session: ui.Session = ui.Session.new((80, 24)) }
 
@@ -44,8 +46,6 @@ test "a screen of any size can be drawn, and q quits it" (columns: u8, rows: u8)
   _ = player.press("q")
   expect player.session.has_quit()
 }
-
-const escape = "\x1b"
 
 test "a letter is chosen, lifted, previewed and put down" {
   var player = Player {}
@@ -102,4 +102,14 @@ test "a hint is first a nudge, then the answer, which Space carries out" {
 test "a hint owns up to a dead end" {
   expect screen_after("2{right.repeat(4)}h")
     .contains("no way to shelter from here. Press u to take back 1 move.")
+}
+
+test "the guide has the rules and every word, and closes to the same scene" {
+  var player = Player {}
+  var seen = player.press("?")
+  expect seen.contains("Everything is what it spells")
+  for _ in 0..4 { seen += player.press(down.repeat(12)) }
+  shown = Set.of(seen.replace("│", " ").words().map(text => "{text}"))
+  for word in Word.all() { expect shown.has(word.text()) }
+  expect player.press(escape) == screen_after("")
 }

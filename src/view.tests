@@ -1,4 +1,6 @@
 // A Session runs the view with no terminal.
+import random
+import ./board
 import ./words { Word }
 
 const up = "\x1b[A"
@@ -112,4 +114,20 @@ test "the guide has the rules and every word, and closes to the same scene" {
   shown = Set.of(seen.replace("│", " ").words().map(text => "{text}"))
   for word in Word.all() { expect shown.has(word.text()) }
   expect player.press(escape) == screen_after("")
+}
+
+fn letters_on(position: board.Board) -> List<u8> {
+  position.things.flat_map(thing => copy thing.word.letters()).sorted()
+}
+
+test "no keys lose a letter or break the screen" {
+  set_time_limit(120s)
+  keys = [up, down, left, right, up, " ", " ", " ", "hh", "hh   ", escape, "u", "?", "o", "s"]
+  var player = Player {}, rng = random.new(each(1, 2))
+  _ = player.press("{Int(each(Scene.all)) + 1}")
+  for _ in 0..150 {
+    screen = player.press(keys[rng.below(keys.size)])
+    expect not screen.contains("…")
+    expect letters_on(player.app.game.board) == letters_on(player.app.game.scene.start())
+  }
 }

@@ -28,11 +28,59 @@ pub type Board {
   pub readonly things: List<Thing>,
   pub readonly traveler: Square,
 }
+  // Every tile is on the board, and so is the traveler.
+  claim every thing in @things {
+    every square: Square {
+      if thing.covers(square) { @grid.has(square) }
+    }
+  }
+  claim @grid.has(@traveler)
+  // Two words share a square only if one stands on ground or floats on water.
+  claim every i in 0..@things.size {
+    every j in 0..i {
+      every square: Square {
+        if @things[i].covers(square) and @things[j].covers(square) {
+          (@things[i].kind(), @things[j].kind()) is (:floats, :water) | (:water, :floats)
+            or (@things[i].kind() is :ground and @things[j].kind() is not :ground | :water)
+            or (@things[j].kind() is :ground and @things[i].kind() is not :ground | :water)
+        }
+      }
+    }
+  }
+  // The traveler is never inside something solid, or in water without something that floats.
+  claim every thing in @things {
+    if thing.covers(@traveler) {
+      thing.kind() is :ground | :shelter | :floats
+        or (thing.kind() is :water
+          and any boat in @things { boat.kind() is :floats and boat.covers(@traveler) })
+    }
+  }
+  // The traveler is never one step from a word that burns.
+  claim every thing in @things {
+    every direction: Direction {
+      not (thing.kind() is :burns and thing.covers(@traveler.toward(direction)))
+    }
+  }
+
+// How many tiles of this letter there are.
+pub spec fn letter_count(things: [Thing], letter: u8) -> Int {
+  things.sum(thing => thing.word.letters().count(each => each == letter))
+}
+
+pub spec fn has_same_letters(a: Board, b: Board) -> Bool {
+  every letter: u8 {
+    letter_count(a.things, letter) == letter_count(b.things, letter)
+  }
+}
 
 Board is Equal
 
 // Every move builds its result here, so these rules hold whichever move was made.
 pub fn Board.new(grid: Grid, take things: List<Thing>, traveler: Square) -> Board {
+  claim if succeeds {
+    result.grid == grid and result.things == old things and result.traveler == traveler
+  }
+
   for index, thing in things {
     if placing_refusal(grid, thing, things[..index]) is some(refusal) { fail refusal }
   }
@@ -77,6 +125,8 @@ pub fn Board.is_shelter(self, square: Square) -> Bool {
 pub fn Board.is_won(self) -> Bool { @is_shelter(@traveler) }
 
 pub fn Board.play(self, action: Action) -> Board {
+  claim if succeeds { has_same_letters(result, self) }
+
   match action {
     :step(direction) => @step(direction)
     :shift(shift) => @shift(shift)
@@ -128,6 +178,16 @@ pub fn Board.moved_by_step(self, from: Square, direction: Direction) -> Size? {
 // The traveler goes one square. That pushes a word that's there, or if it's open water, sails the
 // word that's underfoot.
 pub fn Board.step(self, direction: Direction) -> Board {
+  // A step respells nothing, and moves only a word that slides, rolls or floats.
+  claim if succeeds {
+    result.things.size == @things.size and every i, thing in @things {
+      result.things[i].word == thing.word
+        and (result.things[i].start == thing.start or thing.kind() is :slides | :rolls | :floats)
+    }
+  }
+
+  claim if succeeds { has_same_letters(result, self) }
+
   var things = copy @things
   if @moved_by_step(@traveler, direction) is some(index) {
     things[index].start = @resting_place(index, direction)
@@ -153,6 +213,36 @@ fn Board.resting_place(self, index: Size, direction: Direction) -> Square {
 pub fn Board.shift(self, shift: Shift) -> Board {
   require shift.giver < @things.size and shift.offset < @things[shift.giver].word.size()
   require shift.receiver < @things.size and shift.gap <= @things[shift.receiver].word.size()
+
+  claim if succeeds { has_same_letters(result, self) }
+
+  // The letter goes where it was asked to, and nothing else changes.
+  claim if succeeds {
+    from = @things[shift.giver].word.letters()
+    to = @things[shift.receiver].word.letters()
+    result.things.size == @things.size
+      and result.traveler == @traveler
+      and result.things[shift.giver].word.letters()
+        == from[..shift.offset] + from[shift.offset + 1..]
+      and result.things[shift.receiver].word.letters()
+        == to[..shift.gap] + [from[shift.offset]] + to[shift.gap..]
+      and every i, thing in @things {
+        result.things[i].start == thing.start
+          and (i == shift.giver or i == shift.receiver or result.things[i] == thing)
+      }
+  }
+
+  // Whatever square a word has gained, it has to itself.
+  claim if succeeds {
+    every i, thing in @things {
+      every square: Square {
+        if result.things[i].covers(square) and not thing.covers(square) {
+          square != @traveler
+            and every j, other in result.things { j == i or not other.covers(square) }
+        }
+      }
+    }
+  }
 
   if shift.giver == shift.receiver { fail Refusal.same_word }
   giver = @things[shift.giver].word

@@ -5,6 +5,10 @@ import ./things { Thing }
 
 // Returns the words that burn, and those that kindle from them through any chain of neighbors.
 pub fn burning(things: [Thing]) -> List<Thing> {
+  claim every thing in things {
+    if thing.kind() is :burns { result.has(thing) }
+  }
+
   var alight = things.filter(thing => thing.kind() is :burns), done = 0
   while done < alight.size {
     source = alight[done]

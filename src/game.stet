@@ -1,5 +1,5 @@
 // One attempt at a scene, with its history.
-import ./board { Action, Board }
+import ./board { Action, Board, has_same_letters }
 import ./scenes { Scene }
 
 pub type Game {
@@ -8,12 +8,25 @@ pub type Game {
   // The board as it was just before each move, oldest first.
   pub readonly history: List<Board> = [],
 }
+  // However the player moves and undoes, the letters are those that the scene began with.
+  claim has_same_letters(@board, @scene.start())
+  claim every earlier in @history { has_same_letters(earlier, @scene.start()) }
 
 pub fn Game.new(scene: Scene) -> Game { Game { scene, board: scene.start() } }
 
 pub fn Game.moves(self) -> Size { @history.size }
 
 pub fn Game.play(edit self, action: Action) {
+  claim if fails { identical(self, old self) }
+
+  // A move is added to the history, so that `undo` returns to the board before it.
+  claim if succeeds {
+    @history
+      == if (old @board).is_move(action) { old @history + [old @board] } else { old @history }
+  }
+
+  claim if succeeds and @board.things != (old @board).things { @history.last() == old @board }
+
   next = @board.play(action)
   if @board.is_move(action) { @history.push(@board) }
   @board = next
@@ -21,6 +34,9 @@ pub fn Game.play(edit self, action: Action) {
 
 // Takes back the last move, and any walking since. Returns false if there hasn't been one.
 pub fn Game.undo(edit self) -> Bool {
+  claim result == ((old @history).size > 0)
+  claim if result { old @history == @history + [@board] } else { identical(self, old self) }
+
   @board = @history.pop() else return false
   true
 }

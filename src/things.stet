@@ -18,6 +18,10 @@ pub fn Thing.square_past_end(self) -> Square { @square_at(@word.size()) }
 fn Thing.end(self) -> Int { @start.column + @word.size() }
 
 pub fn Thing.covers(self, square: Square) -> Bool {
+  // A word covers one square for each of its letters.
+  claim result
+    == (square.row == @start.row and @word.letters().get(square.column - @start.column) is not none)
+
   square.row == @start.row and @start.column <= square.column < @end()
 }
 

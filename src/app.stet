@@ -2,7 +2,7 @@
 // screen.
 import ./board { Action, Board, Shift }
 import ./game { Game }
-import ./grid { Direction }
+import ./grid { Direction, Square }
 import ./hints { Hint }
 import ./narration
 import ./scenes { Scene }
@@ -21,10 +21,14 @@ pub type Mode = walking | choosing(Tile) | placing(Lifted)
 // Help lasts until the next move.
 pub type Help = unasked | nudged | showing(Hint)
 
+// A push takes effect at once, but a word that rolls is drawn at each square on its way.
+pub data Roll { thing: Size, direction: Direction, drawn_at: Square }
+
 pub type App {
   pub readonly game: Game,
   pub readonly mode: Mode = :walking,
   pub readonly help: Help = :unasked,
+  pub readonly roll: Roll? = none,
   pub is_guide_open: Bool = false,
   // The fewest moves in which the player has solved each scene.
   pub readonly best: Map<Scene, Size> = Map(),
@@ -39,12 +43,35 @@ pub fn App.open(edit self, scene: Scene) { self = App { game: Game.new(scene), b
 // Moves the traveler, the cursor or the lifted letter.
 pub fn App.go(edit self, direction: Direction) {
   match @mode {
-    :walking => _ = @play(:step(direction))
+    :walking => @step(direction)
     :choosing(tile) => @point_at(tile.toward(@game.board, direction))
     :placing(lifted) => {
       chosen = (lifted.chosen + direction.columns + direction.rows).floor_mod(lifted.shifts.size)
       @hold(Lifted { ..lifted, chosen })
     }
+  }
+}
+
+fn App.step(edit self, direction: Direction) {
+  before = copy @game.board
+  if @play(:step(direction)) and before.moved_by_step(before.traveler, direction) is some(thing) {
+    @roll = Roll { thing, direction, drawn_at: before.things[thing].start }
+    @roll_on()
+  }
+}
+
+pub fn App.roll_on(edit self) {
+  edit roll = @roll else return
+  roll.drawn_at = roll.drawn_at.toward(roll.direction)
+  if roll.drawn_at == @game.board.things[roll.thing].start { @roll = none }
+}
+
+fn App.board_in_motion(self) -> Board {
+  roll = @roll else return @game.board
+  var things = copy @game.board.things
+  things[roll.thing].start = roll.drawn_at
+  Board.new(@game.board.grid, things, @game.board.traveler) catch _ {
+    panic("a word has room on each square that it rolls over")
   }
 }
 
@@ -103,7 +130,7 @@ fn App.hold(edit self, lifted: Lifted) {
 // it's allowed there.
 pub fn App.shown(self) -> (Board, List<Tile>) {
   match @mode {
-    :walking => (@game.board, if @hinted_tile() is some(tile) { [tile] } else { [] })
+    :walking => (@board_in_motion(), if @hinted_tile() is some(tile) { [tile] } else { [] })
     :choosing(tile) => (@game.board, [tile])
     :placing(lifted) => {
       shift = lifted.shift()
@@ -127,7 +154,7 @@ fn App.play(edit self, action: Action) -> Bool {
     return false
   }
 
-  @note = none
+  (@note, @roll) = (none, none)
   if action is :shift(shift) { @note = Note { text: narration.shifted(@game.board, shift) } }
   if is_move or @game.board.is_won() { @help = :unasked }
   if @help is :showing(_) { @ask_for_hint() }
@@ -142,7 +169,7 @@ fn App.record_win(edit self) {
 }
 
 pub fn App.undo(edit self) {
-  (@mode, @help) = (:walking, :unasked)
+  (@mode, @help, @roll) = (:walking, :unasked, none)
   @note = if @game.undo() { none } else { Note { text: "There's no move to take back." } }
 }
 

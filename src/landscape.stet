@@ -30,7 +30,14 @@ pub table look(family: Family) -> Look {
   :shelter  => Look { color: :rgb(255, 216, 72), pattern: "▌∩▐" }
 }
 
-pub const ink = Color.rgb(20, 22, 26)
+// Water ripples and fire flickers, by showing this pattern on every other beat.
+table other_pattern(family: Family) -> Str? {
+  :water => " ~ "
+  :flame => "^'^"
+  else   => none
+}
+
+const ink = Color.rgb(20, 22, 26)
 const white = Color.rgb(255, 255, 255)
 const grass = Color.rgb(26, 44, 34)
 const faint = Color.rgb(70, 98, 78)
@@ -41,7 +48,7 @@ pub fn size(grid: Grid) -> (Size, Size) {
   (grid.columns * square_width + 1, grid.rows * square_height)
 }
 
-pub fn draw(position: Board) -> Frame {
+pub fn draw(position: Board, beat: Int) -> Frame {
   var frame = Frame.new(size(position.grid))
   alight = fire.burning(position.things)
   for row in 0..position.grid.rows {
@@ -54,12 +61,16 @@ pub fn draw(position: Board) -> Frame {
   for thing in position.things.sorted_by(thing => not thing.kind().is_flat) {
     family = if alight.has(thing) { Family.flame } else { thing.word.family() }
     for offset in 0..thing.word.size() {
-      below = backdrop(position, alight, thing.square_at(offset))
-      draw_tile(edit frame, thing, offset, look(family), below)
+      var tile = look(family)
+      if (beat + offset) % 2 == 1 and other_pattern(family) is some(pattern) {
+        tile.pattern = pattern
+      }
+
+      draw_tile(edit frame, thing, offset, tile, backdrop(position, thing.square_at(offset)))
     }
   }
 
-  draw_traveler(edit frame, position.traveler, backdrop(position, alight, position.traveler))
+  draw_traveler(edit frame, position.traveler, backdrop(position, position.traveler))
   draw_covered_letters(edit frame, position)
   frame
 }
@@ -88,11 +99,13 @@ fn put(edit frame: Frame, square: Square, at: (Int, Int), text: Str, style: Styl
   frame.put(square.column * square_width + 1 + at.0, square.row * square_height + at.1, text, style)
 }
 
-fn backdrop(position: Board, alight: [Thing], square: Square) -> Color {
+fn backdrop(position: Board, square: Square) -> Color {
   flat = position.things.first_where(thing => thing.kind().is_flat and thing.covers(square))
-  if flat is some(thing) { return look(thing.word.family()).color }
-  is_empty = not position.things.any(thing => thing.covers(square))
-  if is_empty and fire.heating(alight, square) is not none { scorched } else { grass }
+  if flat is some(thing) { look(thing.word.family()).color } else { grass }
+}
+
+fn lettering(thing: Thing) -> Color {
+  if thing.kind() is :water { white } else { ink }
 }
 
 fn draw_earth(edit frame: Frame, square: Square, is_hot: Bool) {
@@ -108,22 +121,14 @@ fn draw_earth(edit frame: Frame, square: Square, is_hot: Bool) {
 
 fn draw_tile(edit frame: Frame, thing: Thing, offset: Size, tile: Look, below: Color) {
   square = thing.square_at(offset)
-  lettering = if thing.kind() is :water { white } else { ink }
-  face = Style { color: lettering, background: tile.color, bold: true }
-  base = Style {
-    color: if thing.kind().is_flat { lettering } else { tile.color },
-    background: below,
-  }
-
+  is_flat = thing.kind().is_flat
+  face = Style { color: lettering(thing), background: tile.color, bold: true }
+  base = Style { color: if is_flat { lettering(thing) } else { tile.color }, background: below }
   put(edit frame, square, (0, 0), " {Char(thing.word.letters()[offset])} ", face)
   put(edit frame, square, (0, 1), tile.pattern, base)
   if offset > 0 {
-    put(edit frame, square, (-1, 0), if thing.kind().is_flat { " " } else { "│" }, Style {
-      ..face,
-      bold: false,
-      color: faint,
-    })
-
+    seam = Style { color: faint, background: tile.color }
+    put(edit frame, square, (-1, 0), if is_flat { " " } else { "│" }, seam)
     put(edit frame, square, (-1, 1), " ", base)
   } else {
     // Without colors, nothing else would show where a word begins.
@@ -133,32 +138,22 @@ fn draw_tile(edit frame: Frame, thing: Thing, offset: Size, tile: Look, below: C
 
 // The traveler is made of a name too.
 fn draw_traveler(edit frame: Frame, square: Square, below: Color) {
-  put(edit frame, square, (0, 0), "(I)", Style {
-    color: white,
-    background: :rgb(214, 40, 72),
-    bold: true,
-  })
-
-  put(edit frame, square, (0, 1), "/ \\", Style { color: white, background: below, bold: true })
+  legs = Style { color: white, background: below, bold: true }
+  put(edit frame, square, (0, 0), "(I)", Style { ..legs, background: :rgb(214, 40, 72) })
+  put(edit frame, square, (0, 1), "/ \\", legs)
 }
 
 // A letter that's under another word or the traveler shows in the lower row, so none seems lost.
 fn draw_covered_letters(edit frame: Frame, position: Board) {
   for thing in position.things {
+    is_flat = thing.kind().is_flat
+    at = (if is_flat { 1 } else { 0 }, 1)
+    style = Style { color: lettering(thing), background: look(thing.word.family()).color }
     for offset, letter in thing.word.letters() {
       square = thing.square_at(offset)
-      is_flat = thing.kind().is_flat
       layers = position.things.count(other => other.covers(square))
       if square == position.traveler or (is_flat and layers > 1) {
-        color = if thing.kind() is :water { white } else { ink }
-        style = Style { color, background: look(thing.word.family()).color }
-        put(
-          edit frame,
-          square,
-          (if is_flat { 1 } else { 0 }, 1),
-          "{Char(letter.lower_ascii())}",
-          style,
-        )
+        put(edit frame, square, at, "{Char(letter.lower_ascii())}", style)
       }
     }
   }

@@ -14,6 +14,9 @@ const screen_rows = 24
 const board_columns = 57
 const board_rows = 16
 
+const beat_time = 600ms
+const roll_time = 50ms  // for each square
+
 const dim = Style { dim: true }
 const bold = Style { bold: true }
 
@@ -40,11 +43,14 @@ fn guide_page(edit app: App) {
 }
 
 fn scene_page(edit app: App) {
+  _ = ui.every("beat", beat_time)
+  beat = ui.elapsed().ms() / beat_time.ms()
+  if app.roll is not none and ui.every("roll", roll_time) { app.roll_on() }
+
   heading(app)
   ui.label("")
   ui.row(height: :fixed(board_rows + 1), gap: 2, () => {
-    ui.canvas(width: :fixed(board_columns), (edit frame) => frame.put_frame(0, 0, picture(app)))
-
+    ui.canvas(width: :fixed(board_columns), (edit frame) => draw_board(edit frame, app, beat))
     ui.column(width: :fill, () => side_panel(app))
   })
 
@@ -58,15 +64,13 @@ fn scene_page(edit app: App) {
   }
 }
 
-fn picture(app: App) -> Frame {
+fn draw_board(edit frame: Frame, app: App, beat: Int) {
   (position, marked) = app.shown()
-  var frame = landscape.draw(position)
+  frame.put_frame(0, 0, landscape.draw(position, beat))
   for tile in marked { landscape.mark_tile(edit frame, position, tile) }
   if app.mode is :walking and app.help is :showing(hint) {
     for (square, direction) in hint.walk { landscape.mark_step(edit frame, square, direction) }
   }
-
-  frame
 }
 
 fn heading(app: App) {
@@ -91,7 +95,8 @@ fn side_panel(app: App) {
 
   ui.label("")
   for family in Family.all {
-    if family is not :tree | :creature | :sweet { legend_line(family) }
+    // Stone stands for all that blocks.
+    if family.kind is not :blocks or family is :stone { legend_line(family) }
   }
 }
 

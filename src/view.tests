@@ -131,3 +131,19 @@ test "no keys lose a letter or break the screen" {
     expect letters_on(player.app.game.board) == letters_on(player.app.game.scene.start())
   }
 }
+
+fn cart_row(screen: Str) -> Size? {
+  screen.lines().find_where(line => line.contains("C │ A │ R │ T"))
+}
+
+test "a word that rolls is seen on its way" {
+  var player = Player {}
+  var rows = List<Size?>()
+  rows.push(cart_row(player.press(" r  {right.repeat(4)}{up}{up}{left}{up}{up}")))
+  for _ in 0..3 {
+    player.session.advance(roll_time)
+    rows.push(cart_row(player.press("")))
+  }
+
+  expect rows == [6, 4, 2, 2]
+}

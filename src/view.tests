@@ -147,3 +147,30 @@ test "a word that rolls is seen on its way" {
 
   expect rows == [6, 4, 2, 2]
 }
+
+table arrow_keys(direction: Direction) -> Str {
+  :up    => up
+  :down  => down
+  :left  => left
+  :right => right
+}
+
+test "a player who only does as the hints say earns a star in every scene" {
+  set_time_limit(120s)
+  var player = Player {}
+  for scene in Scene.all {
+    expect player.app.game.scene == scene
+    while not player.app.game.board.is_won() {
+      expect not player.press("hh").contains("…")
+      :showing(hint) = player.app.help else panic("no hint is showing")
+      keys = hint.walk.map(((_, direction)) => arrow_keys(direction)).join("")
+      _ = player.press(if hint.advice is :shift(_) { "{keys}   " } else { keys })
+      expect player.app.game.moves() <= scene.fewest_moves
+      player.session.advance(roll_time)
+    }
+
+    expect player.press("\r").contains("{scene.title} ★")
+  }
+
+  expect player.press("").contains("The end.")
+}

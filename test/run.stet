@@ -1,6 +1,4 @@
 // Types into the built program, PROGRAM, on a terminal of its own, and checks what it draws.
-//
-// Keep this to starting, a key or two and quitting. Test whole screens with a ui.Session.
 import exec
 import net
 import settings
@@ -25,13 +23,21 @@ fn main() {
     input_permit: exec.any_input(),
   }
 
-  // To pass arguments, write "{program} ARG" in place of `program`.
   :started(child) = exec.start(program, options) else panic("it didn't start")
   terminal = Exec.stream(child, :input) else panic("it has no terminal")
   var screen = tui.Pane.new(80, 24, 0)
   wait_for(terminal, edit screen, "The Brook")
   terminal.add("\x1b[A".bytes)
   wait_for(terminal, edit screen, "I can't swim in the BROOK.")
+
+  // Move the R, roll the CART and walk HOME.
+  terminal.add(" r  ".bytes)
+  terminal.add("CCCCAADAAADDDA".bytes.flat_map(arrow => [u8(0x1b), '[', arrow]))
+  wait_for(terminal, edit screen, "Shelter at last, in 2 moves!")
+
+  // This is the longest search, from the start of the largest scene.
+  terminal.add("7hh".bytes)
+  wait_for(terminal, edit screen, "move the S from STEAM to POOL")
   terminal.add("q".bytes)
 
   // Read to the end, since it can't end while the terminal's buffer is full.

@@ -13,3 +13,14 @@
 5. The traveler is never inside something solid, in open water or beside a fire.
 6. A hint never misleads: following hints gets the traveler to shelter, and "no way" means that there's none.
 7. Every scene can be solved, and any move can be taken back.
+
+## Other rules that a player would notice
+- A letter can't move within its own word.
+- A push moves one word, never a chain. The traveler steps into the square that it left.
+- A word that floats is afloat as soon as one tile is on water. All of it can then be walked on, and it can't be pushed.
+- A shift is refused if it would sink a word, turn the ground under a word or the traveler into something else that can't bear them, or light a fire beside the traveler.
+- Heat and fire don't pass across corners.
+- A letter that's covered shows in small type below whatever is on it, and can still be moved.
+- Undo also takes back the walking since that move. A restart can't be undone.
+- At a dead end, a hint says how many moves to take back.
+- Every scene is open from the start. Nothing is saved, so stars last until the program ends.

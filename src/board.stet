@@ -221,6 +221,7 @@ pub fn Board.shift(self, shift: Shift) -> Board {
     from = @things[shift.giver].word.letters()
     to = @things[shift.receiver].word.letters()
     result.things.size == @things.size
+      and result.grid == @grid
       and result.traveler == @traveler
       and result.things[shift.giver].word.letters()
         == from[..shift.offset] + from[shift.offset + 1..]

@@ -18,6 +18,7 @@ pub fn Game.moves(self) -> Size { @history.size }
 
 pub fn Game.play(edit self, action: Action) {
   claim if fails { identical(self, old self) }
+  claim if succeeds { @board == (old @board).play(action) and @scene == old @scene }
 
   // A move is added to the history, so that `undo` returns to the board before it.
   claim if succeeds {

@@ -64,3 +64,13 @@ test "a dead end is reported, with the number of moves to take back" {
   for _ in 0..4 { current.play(:step(:right)) }
   expect find(current).advice == :undo(1)
 }
+
+test "moves that were made after the mistake are counted too" {
+  // The PLAN is pushed into a corner, and only then made a PLANK.
+  var current = Game.new(:castle)
+  for direction in [Direction.right, :up, :left] { current.play(:step(direction)) }
+  current.play(:step(:right))
+  peak = current.board.things.find_where(thing => thing.word.text() == "PEAK") else panic("no PEAK")
+  current.play(:shift(current.board.shifts_of(peak, 3)[0]))
+  expect find(current).advice == :undo(2)
+}

@@ -1,26 +1,7 @@
-// A Session runs the view with no terminal.
 import random
 import ./board
+import ./players { Player, arrow_key, down, escape, left, right, screen_after, up }
 import ./words { Word }
-
-const up = "\x1b[A"
-const down = "\x1b[B"
-const right = "\x1b[C"
-const left = "\x1b[D"
-const escape = "\x1b"
-
-type Player { app: App = App.new(), session: ui.Session = ui.Session.new((80, 24)) }
-
-// Returns the text on the screen after these keys are typed.
-fn Player.press(edit self, keys: Str) -> Text {
-  @session.send_keys(keys, uses_alt: false)
-  @session.render((edit provider) => with ui.View = edit provider { show(edit @app) }).text()
-}
-
-fn screen_after(keys: Str) -> Text {
-  var player = Player {}
-  player.press(keys)
-}
 
 test "the first screen has the scene, its story and the keys" {
   screen = screen_after("")
@@ -148,13 +129,6 @@ test "a word that rolls is seen on its way" {
   expect rows == [6, 4, 2, 2]
 }
 
-table arrow_keys(direction: Direction) -> Str {
-  :up    => up
-  :down  => down
-  :left  => left
-  :right => right
-}
-
 test "a player who only does as the hints say earns a star in every scene" {
   set_time_limit(120s)
   var player = Player {}
@@ -163,7 +137,7 @@ test "a player who only does as the hints say earns a star in every scene" {
     while not player.app.game.board.is_won() {
       expect not player.press("hh").contains("…")
       :showing(hint) = player.app.help else panic("no hint is showing")
-      keys = hint.walk.map(((_, direction)) => arrow_keys(direction)).join("")
+      keys = hint.walk.map(((_, direction)) => arrow_key(direction)).join("")
       _ = player.press(if hint.advice is :shift(_) { "{keys}   " } else { keys })
       expect player.app.game.moves() <= scene.fewest_moves
       player.session.advance(roll_time)

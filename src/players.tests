@@ -1,0 +1,47 @@
+// A player for tests, who types keys and reads the screen. A Session runs the view with no
+// terminal.
+import extra/term_ui as ui
+import ./app { App }
+import ./grid { Direction, Square }
+import ./view
+
+pub const up = "\x1b[A"
+pub const down = "\x1b[B"
+pub const right = "\x1b[C"
+pub const left = "\x1b[D"
+pub const escape = "\x1b"
+
+pub table arrow_key(direction: Direction) -> Str {
+  :up    => up
+  :down  => down
+  :left  => left
+  :right => right
+}
+
+pub data Player { app: App = App.new(), session: ui.Session = ui.Session.new((80, 24)) }
+
+// Returns the text on the screen after these keys are typed.
+pub fn Player.press(edit self, keys: Str) -> Text {
+  @session.send_keys(keys, uses_alt: false)
+  @session.render((edit provider) => with ui.View = edit provider { view.show(edit @app) }).text()
+}
+
+pub fn screen_after(keys: Str) -> Text {
+  var player = Player {}
+  player.press(keys)
+}
+
+// Returns the three cells of a square's upper row, and the three of its lower row. The board begins
+// on the third line of the screen.
+pub fn cells_of(screen: Str, square: Square) -> (List<Char>, List<Char>) {
+  lines = screen.lines()
+  (cells_in(lines[2 + square.row * 2], square), cells_in(lines[3 + square.row * 2], square))
+}
+
+fn cells_in(line: Str, square: Square) -> List<Char> {
+  first = square.column * 4 + 1
+  copy line.pad_end(80).char_list()[first..first + 3]
+}
+
+// Returns what the traveler is saying, on one line.
+pub fn speech(screen: Str) -> Text { screen.lines()[19..22].join(" ").words().list().join(" ") }

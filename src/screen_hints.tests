@@ -1,0 +1,186 @@
+// Plays by what a hint shows on the screen, and never looks at the hint's data. The board is only
+// read to see whether things turned out as the hint said.
+import random
+import ./board { Board }
+import ./grid { Direction, Square }
+import ./players { Player, arrow_key, cells_of, left, right, screen_after, speech, up }
+import ./scenes { Scene }
+import ./solver
+import ./things { Thing }
+
+table direction_shown(cell: Char) -> Direction? {
+  '↑'  => :up
+  '↓'  => :down
+  '←'  => :left
+  '→'  => :right
+  else => none
+}
+
+// Reads the path that begins under the traveler. Every arrow on the screen has to be part of it.
+fn path_shown(screen: Str, traveler: Square) -> List<Direction> {
+  arrows = screen.char_list().count(cell => direction_shown(cell) is not none)
+  var path = List<Direction>(), square = traveler
+  while path.size < arrows {
+    direction = direction_shown(cells_of(screen, square).1[2])
+      else panic("the arrows don't join up:\n{screen}")
+    path.push(direction)
+    square = square.toward(direction)
+  }
+
+  path
+}
+
+fn walk(edit player: Player, path: [Direction]) {
+  moves = player.app.game.moves()
+  for direction in path {
+    next = player.app.game.board.traveler.toward(direction)
+    _ = player.press(arrow_key(direction))
+    expect player.app.game.board.traveler == next and player.app.game.moves() == moves
+  }
+}
+
+// Returns each word that has changed, as it was and as it is.
+fn changes(before: Board, after: Board) -> List<(Thing, Thing)> {
+  pairs = List.filled_by(before.things.size, index => (before.things[index], after.things[index]))
+  pairs.filter(((was, now)) => was != now)
+}
+
+// The last arrow of the path is the push or the sail itself.
+fn push_or_sail(edit player: Player, path: [Direction], said: Str) {
+  direction = path.last() else panic("no arrow goes with: {said}")
+  walk(edit player, path[..path.size - 1])
+  before = copy player.app.game.board
+  _ = player.press(arrow_key(direction))
+  [(was, now)] = changes(before, player.app.game.board) else panic("not one word moved: {said}")
+
+  is_aboard = was.covers(before.traveler)
+  way = match (
+    (now.start.column - was.start.column).sign(),
+    (now.start.row - was.start.row).sign(),
+  ) {
+    (0, -1) => "up"
+    (0, 1) => "down"
+    (-1, 0) => "left"
+    (1, 0) => "right"
+    else => "askew"
+  }
+
+  expect said == "Hint: {if is_aboard { "sail" } else { "push" }} the {was.word.text()} {way}."
+}
+
+fn move_letter(edit player: Player, path: [Direction], nudge: Str, said: Str) {
+  walk(edit player, path)
+  before = copy player.app.game.board
+  screen = player.press("")
+  _ = player.press("   ")
+  changed = changes(before, player.app.game.board)
+    .sorted_by(((was, now)) => now.word.size() - was.word.size())
+  [(giver, shorter), (receiver, longer)] = changed else panic("not two words changed: {said}")
+
+  // The letter that left is the one that was in brackets.
+  marked = cells_of_word(screen, giver).find_where(cells => cells[0] == '[')
+    else panic("no letter of {giver.word.text()} is marked:\n{screen}")
+  expect giver.word.without(marked) == shorter.word.letters()
+
+  first = if path.is_empty() { "" } else { "follow the arrows, and then " }
+  letter = Char(giver.word.letters()[marked])
+  (from, to) = (giver.word.text(), receiver.word.text())
+  expect nudge == "Hint: the {from} has a letter to spare. Press h again for more."
+  expect said == "Hint: {first}move the {letter} from {from} to {to}, to make {longer.word.text()}."
+}
+
+fn cells_of_word(screen: Str, thing: Thing) -> List<List<Char>> {
+  List.filled_by(thing.word.size(), offset => cells_of(screen, thing.square_at(offset)).0)
+}
+
+// No fewer moves would do, and no more are needed.
+fn take_back(edit player: Player, said: Str) {
+  var count = 0
+  while solver.solve(player.app.game.board) is none {
+    expect player.app.game.moves() > 0
+    _ = player.press("u")
+    count += 1
+  }
+
+  moves = count.with_noun("move", "moves")
+  expect said == "There's no way to shelter from here. Press u to take back {moves}."
+}
+
+// Asks for a hint and does as it says. Returns which kind of hint it was.
+fn follow_hint(edit player: Player) -> Text {
+  nudge = speech(player.press("h"))
+  screen = player.press("h")
+  said = speech(screen)
+  path = path_shown(screen, player.app.game.board.traveler)
+  match said.words().list() {
+    ["Hint:", "the", ..] => {
+      expect said == "Hint: the way is clear. Follow the arrows."
+      walk(edit player, path)
+      expect player.app.game.board.is_won()
+    }
+    ["Hint:", "push" | "sail", ..] => push_or_sail(edit player, path, said)
+    ["Hint:", ..] => move_letter(edit player, path, nudge, said)
+    else => {
+      expect path.is_empty()
+      take_back(edit player, said)
+    }
+  }
+
+  said.words().list()[1]
+}
+
+fn follow_hints(edit player: Player) -> List<Text> {
+  var kinds = List<Text>()
+  while not player.app.game.board.is_won() {
+    if kinds.size > 40 { panic("the hints go around in circles") }
+    kinds.push(follow_hint(edit player))
+  }
+
+  kinds
+}
+
+test "in every scene, each hint on the screen comes true, and they win at par" {
+  set_time_limit(120s)
+  var player = Player {}, kinds = Set<Text>()
+  for scene in Scene.all {
+    _ = player.press("{Int(scene) + 1}")
+    kinds.extend(follow_hints(edit player))
+    expect player.app.game.moves() == scene.fewest_moves
+  }
+
+  // A kind of hint that never came up wouldn't have been checked.
+  expect kinds.keys().sorted() == ["follow", "move", "push", "sail", "the"]
+}
+
+test "the hints on the screen come true after any wandering" {
+  set_time_limit(120s)
+  var player = Player {}, rng = random.new(each(1, 2, 3))
+  _ = player.press("{Int(each(Scene.all)) + 1}")
+  for _ in 0..3 {
+    if player.app.game.board.is_won() { break }
+    _ = follow_hint(edit player)
+    for _ in 0..30 { _ = player.press(arrow_key(Direction.all[rng.below(4)])) }
+  }
+
+  _ = follow_hints(edit player)
+}
+
+test "a dead end on the screen gives the right number of moves to take back" {
+  // The PLAN is pushed into a corner, and only then made a PLANK.
+  var player = Player {}
+  _ = player.press("6{right}{up}{left}{right} kkk  ")
+  expect player.app.game.moves() == 2
+  expect follow_hint(edit player) == "no" and player.app.game.moves() == 0
+}
+
+test "a nudge doesn't give the move away" {
+  screen = screen_after("2h")
+  expect not screen.contains("[") and not screen.contains("SNAIL")
+}
+
+test "the arrows are redrawn from wherever the traveler strays" {
+  var player = Player {}
+  _ = player.press(" r  h{arrow_key(each(Direction.left, :right))}")
+  screen = player.press("")
+  push_or_sail(edit player, path_shown(screen, player.app.game.board.traveler), speech(screen))
+}

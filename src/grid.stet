@@ -27,3 +27,8 @@ pub fn Grid.area(self) -> Size { @columns * @rows }
 
 // Numbers the squares in reading order.
 pub fn Grid.index_of(self, square: Square) -> Size { square.row * @columns + square.column }
+
+// Returns every square, in reading order.
+pub fn Grid.squares(self) -> List<Square> {
+  List.filled_by(@area(), index => Square { column: index % @columns, row: index / @columns })
+}

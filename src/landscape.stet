@@ -48,14 +48,12 @@ pub fn size(grid: Grid) -> (Size, Size) {
   (grid.columns * square_width + 1, grid.rows * square_height)
 }
 
-pub fn draw(position: Board, beat: Int) -> Frame {
+// The marked tiles are drawn in brackets, on top of whatever covers them.
+pub fn draw(position: Board, marked: [Tile], beat: Int) -> Frame {
   var frame = Frame.new(size(position.grid))
   alight = fire.burning(position.things)
-  for row in 0..position.grid.rows {
-    for column in 0..position.grid.columns {
-      square = Square { column, row }
-      draw_earth(edit frame, square, is_hot: fire.heating(alight, square) is not none)
-    }
+  for square in position.grid.squares() {
+    draw_earth(edit frame, square, is_hot: fire.heating(alight, square) is not none)
   }
 
   for thing in position.things.sorted_by(thing => not thing.kind().is_flat) {
@@ -71,12 +69,15 @@ pub fn draw(position: Board, beat: Int) -> Frame {
   }
 
   draw_traveler(edit frame, position.traveler, backdrop(position, position.traveler))
-  draw_covered_letters(edit frame, position)
+  for tile in marked { mark_tile(edit frame, position, tile) }
+  for square in position.grid.squares() {
+    draw_covered_letters(edit frame, position, marked, square)
+  }
+
   frame
 }
 
-// Draws a tile on top of whatever covers it, in brackets.
-pub fn mark_tile(edit frame: Frame, position: Board, tile: Tile) {
+fn mark_tile(edit frame: Frame, position: Board, tile: Tile) {
   style = Style { color: white, background: marker, bold: true }
   put(edit frame, tile.square(position), (0, 0), "[{Char(tile.letter(position))}]", style)
 }
@@ -143,18 +144,19 @@ fn draw_traveler(edit frame: Frame, square: Square, below: Color) {
   put(edit frame, square, (0, 1), "/ \\", legs)
 }
 
-// A letter that's under another word or the traveler shows in the lower row, so none seems lost.
-fn draw_covered_letters(edit frame: Frame, position: Board) {
-  for thing in position.things {
-    is_flat = thing.kind().is_flat
-    at = (if is_flat { 1 } else { 0 }, 1)
+// A letter that's under another word, the traveler or a marked tile shows in the lower row, so none
+// seems lost. A square has at most two, and the lower one goes in the middle.
+fn draw_covered_letters(edit frame: Frame, position: Board, marked: [Tile], square: Square) {
+  var covered = tiles.on_square(position, square)
+  if marked.last_where(tile => covered.has(tile)) is some(mark) {
+    covered.retain(tile => tile != mark)
+  } else if square != position.traveler {
+    _ = covered.pop()
+  }
+
+  for layer, tile in covered {
+    thing = position.things[tile.thing]
     style = Style { color: lettering(thing), background: look(thing.word.family()).color }
-    for offset, letter in thing.word.letters() {
-      square = thing.square_at(offset)
-      layers = position.things.count(other => other.covers(square))
-      if square == position.traveler or (is_flat and layers > 1) {
-        put(edit frame, square, at, "{Char(letter.lower_ascii())}", style)
-      }
-    }
+    put(edit frame, square, (1 - layer, 1), "{Char(tile.letter(position).lower_ascii())}", style)
   }
 }

@@ -2,7 +2,7 @@
 // terminal.
 import extra/term_ui as ui
 import ./app { App }
-import ./grid { Direction, Square }
+import ./grid { Direction, Grid, Square }
 import ./view
 
 pub const up = "\x1b[A"
@@ -45,3 +45,15 @@ fn cells_in(line: Str, square: Square) -> List<Char> {
 
 // Returns what the traveler is saying, on one line.
 pub fn speech(screen: Str) -> Text { screen.lines()[19..22].join(" ").words().list().join(" ") }
+
+// Returns the letters that can be seen on the board, large or small, in alphabetical order.
+pub fn letters_seen(screen: Str, grid: Grid) -> List<u8> {
+  var cells = List<Char>()
+  for square in grid.squares() {
+    (upper, lower) = cells_of(screen, square)
+    cells += if upper == ['(', 'I', ')'] { [lower[0], lower[1]] } else { [upper[1], lower[1]] }
+  }
+
+  letters = cells.filter(cell => cell is 'A'..='Z' | 'a'..='z')
+  letters.map(letter => u8(Int(letter))).upper_ascii().sorted()
+}

@@ -11,6 +11,18 @@ pub fn of_word(position: Board, thing: Size) -> List<Tile> {
   List.filled_by(position.things[thing].word.size(), offset => Tile { thing, offset })
 }
 
+// Returns the tiles on a square, from the bottom up.
+pub fn on_square(position: Board, square: Square) -> List<Tile> {
+  var tiles = List<Tile>()
+  for index, thing in position.things {
+    if thing.covers(square) {
+      tiles.push(Tile { thing: index, offset: square.column - thing.start.column })
+    }
+  }
+
+  tiles.sorted_by(tile => not position.things[tile.thing].kind().is_flat)
+}
+
 // A word's tiles stay together, even where another word lies on it.
 fn in_reading_order(position: Board) -> List<Tile> {
   var tiles = List<Tile>()

@@ -66,8 +66,7 @@ fn scene_page(edit app: App) {
 
 fn draw_board(edit frame: Frame, app: App, beat: Int) {
   (position, marked) = app.shown()
-  frame.put_frame(0, 0, landscape.draw(position, beat))
-  for tile in marked { landscape.mark_tile(edit frame, position, tile) }
+  frame.put_frame(0, 0, landscape.draw(position, marked, beat))
   if app.mode is :walking and app.help is :showing(hint) {
     for (square, direction) in hint.walk { landscape.mark_step(edit frame, square, direction) }
   }

@@ -1,6 +1,6 @@
 import random
 import ./board
-import ./players { Player, arrow_key, down, escape, left, right, screen_after, up }
+import ./players { Player, arrow_key, down, escape, left, letters_seen, right, screen_after, up }
 import ./words { Word }
 
 test "the first screen has the scene, its story and the keys" {
@@ -109,7 +109,47 @@ test "no keys lose a letter or break the screen" {
   for _ in 0..150 {
     screen = player.press(keys[rng.below(keys.size)])
     expect not screen.contains("…")
-    expect letters_on(player.app.game.board) == letters_on(player.app.game.scene.start())
+    start = player.app.game.scene.start()
+    expect letters_on(player.app.game.board) == letters_on(start)
+    if not player.app.is_guide_open { expect letters_seen(screen, start.grid) == letters_on(start) }
+  }
+}
+
+// Walks the hint's path a step at a time, then makes any shift, and returns the screen after each
+// key.
+fn Player.follow_hint(edit self) -> List<Text> {
+  var screens: List<Text> = [@press("hh")]
+  :showing(hint) = @app.help else panic("no hint is showing")
+  var keys = hint.walk.map(((_, direction)) => arrow_key(direction))
+  if hint.advice is :shift(_) { keys += [" ", " ", " "] }
+  for key in keys { screens.push(@press(key)) }
+  screens
+}
+
+test "every letter can be seen once, all along each scene's solution" {
+  set_time_limit(120s)
+  scene = each(Scene.all)
+  start = scene.start()
+  var player = Player {}
+  _ = player.press("{Int(scene) + 1}")
+  for _ in 0..=scene.fewest_moves {
+    for screen in player.follow_hint() {
+      expect letters_seen(screen, start.grid) == letters_on(start)
+    }
+  }
+}
+
+test "the cursor hides no letter, even where a boat and the traveler are on the water" {
+  var player = Player {}
+  _ = player.press("3")
+  for _ in 0..each(5, 6) { _ = player.follow_hint() }
+  position = copy player.app.game.board
+  expect position.things.any(thing => thing.is_afloat(position.things))
+
+  _ = player.press(" ")
+  letters = letters_on(position)
+  for _ in letters {
+    expect letters_seen(player.press(right), position.grid) == letters
   }
 }
 

@@ -3,6 +3,7 @@
 import random
 import ./board { Action, Board }
 import ./helpers { every_action, random_board }
+import ./landscape
 import ./scenes { Scene }
 import ./solver
 import ./words { Kind, Word }
@@ -163,4 +164,22 @@ test "the game agrees with the model all along each scene's solution" {
     _ = compare_actions(position)
     position = position.play(action)
   }
+}
+
+test "an empty square is drawn hot just when the model says that it is" {
+  var rng = random.new(2), hot_squares = 0
+  for _ in 0..300 {
+    position = random_board(edit rng, columns: 9, rows: 6)
+    model = model_of(position)
+    hot = model.hot_cells()
+    lines = landscape.draw(position, [], 0).text().lines().map(line => line.char_list())
+    for square in position.grid.squares() {
+      (x, y) = (square.column, square.row)
+      if square == position.traveler or not model.kinds_at(x, y).is_empty() { continue }
+      expect lines[y * 2][x * 4 + 2] == if hot.has((x, y)) { '^' } else { '·' }
+      if hot.has((x, y)) { hot_squares += 1 }
+    }
+  }
+
+  expect hot_squares > 100
 }

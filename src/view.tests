@@ -50,6 +50,34 @@ test "the first scene is played to its end, and Enter opens the next" {
   expect player.press("\r").contains("Someone has spelled this canyon wrong.")
 }
 
+test "a win over par earns a tick, and only one at par earns a star" {
+  shift = " r  "
+  to_home = "{right.repeat(4)}{up}{up}{left}{up.repeat(3)}{left.repeat(3)}{up}"
+  var player = Player {}
+  expect not player.press("").contains("✓")
+
+  // The R goes to the CAT, back to the BOOK, and to the CAT again.
+  slow = player.press("{shift} rr  {shift}{to_home}")
+  expect slow.contains("in 4 moves! It can be done in 2.")
+  expect slow.contains("The Brook ✓") and slow.count("✓") == 1 and not slow.contains("★")
+
+  at_par = player.press("r{shift}{to_home}")
+  expect at_par.contains("The Brook ★") and at_par.count("★") == 1 and not at_par.contains("✓")
+
+  slow_again = player.press("r{shift} rr  {shift}{to_home}")
+  expect slow_again.contains("in 4 moves!") and slow_again.contains("The Brook ★")
+}
+
+test "a win that's one move over par earns no star" {
+  var player = Player {}
+
+  // The NAIL is pushed one square for nothing.
+  _ = player.press("2{right}{right}")
+  while not player.app.game.board.is_won() { _ = player.follow_hint() }
+  screen = player.press("")
+  expect screen.contains("Moves 4  Par 3") and screen.contains("Just Deserts ✓")
+}
+
 test "Esc puts a lifted letter back" {
   var player = Player {}
   _ = player.press(" r ")

@@ -1,6 +1,7 @@
 // A position in a scene, and the moves that lead from it to another.
 import ./fire
 import ./grid { Direction, Grid, Square }
+import ./rules
 import ./things { Thing }
 import ./words { Word }
 
@@ -61,6 +62,8 @@ pub type Board {
       not (thing.kind() is :burns and thing.covers(@traveler.toward(direction)))
     }
   }
+  // Nor from one that has caught fire, however long the chain of dry words that it came along.
+  claim not rules.is_hot(@things, @traveler)
 
 // How many tiles of this letter there are.
 pub spec fn letter_count(things: [Thing], letter: u8) -> Int {

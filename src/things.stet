@@ -1,5 +1,6 @@
 // An object in the landscape: a row of letter tiles.
 import ./grid { Direction, Square }
+import ./rules
 import ./words { Kind, Word }
 
 // `start` is the square of its first letter.
@@ -31,6 +32,10 @@ pub fn Thing.overlaps(self, other: Thing) -> Bool {
 
 // Corners don't count, here or in `touches`.
 pub fn Thing.is_beside(self, square: Square) -> Bool {
+  claim result
+    == (rules.borders(self, square.column, square.row)
+      and not rules.lies_on(self, square.column, square.row))
+
   if square.row == @start.row {
     square.column == @start.column - 1 or square.column == @end()
   } else {
@@ -39,6 +44,8 @@ pub fn Thing.is_beside(self, square: Square) -> Bool {
 }
 
 pub fn Thing.touches(self, other: Thing) -> Bool {
+  claim result == rules.adjoins(self, other)
+
   Direction.all.any(direction => @moved(direction).overlaps(other))
 }
 

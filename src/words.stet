@@ -61,7 +61,7 @@ table spellings(family: Family) -> Str {
   :shelter  => "BARN CABIN CAMP CASTLE CAVE HOME HOUSE HUT INN PALACE SHACK STABLE TENT"
 }
 
-type Entry { text: Text, family: Family }
+type Entry { text: Text, family: Family } where text.size > 0
 
 fn sorted_entries() -> List<Entry> {
   var all = List<Entry>()

@@ -29,41 +29,12 @@ pub type Board {
   pub readonly things: List<Thing>,
   pub readonly traveler: Square,
 }
-  // Every tile is on the board, and so is the traveler.
-  claim every thing in @things {
-    every square: Square {
-      if thing.covers(square) { @grid.has(square) }
-    }
-  }
-  claim @grid.has(@traveler)
-  // Two words share a square only if one stands on ground or floats on water.
-  claim every i in 0..@things.size {
-    every j in 0..i {
-      every square: Square {
-        if @things[i].covers(square) and @things[j].covers(square) {
-          (@things[i].kind(), @things[j].kind()) is (:floats, :water) | (:water, :floats)
-            or (@things[i].kind() is :ground and @things[j].kind() is not :ground | :water)
-            or (@things[j].kind() is :ground and @things[i].kind() is not :ground | :water)
-        }
-      }
-    }
-  }
-  // The traveler is never inside something solid, or in water without something that floats.
-  claim every thing in @things {
-    if thing.covers(@traveler) {
-      thing.kind() is :ground | :shelter | :floats
-        or (thing.kind() is :water
-          and any boat in @things { boat.kind() is :floats and boat.covers(@traveler) })
-    }
-  }
-  // The traveler is never one step from a word that burns.
-  claim every thing in @things {
-    every direction: Direction {
-      not (thing.kind() is :burns and thing.covers(@traveler.toward(direction)))
-    }
-  }
-  // Nor from one that has caught fire, however long the chain of dry words that it came along.
-  claim not rules.is_hot(@things, @traveler)
+  // Every tile is on the board, and two words share a square only if one stands on ground or floats
+  // on water.
+  claim rules.all_have_room(@grid, @things)
+  // The traveler is on the board, and never inside something solid, in open water, or beside a word
+  // that burns or has caught fire.
+  claim rules.can_stand(@grid, @things, @traveler)
 
 // How many tiles of this letter there are.
 pub spec fn letter_count(things: [Thing], letter: u8) -> Int {
@@ -80,6 +51,8 @@ Board is Equal
 
 // Every move builds its result here, so these rules hold whichever move was made.
 pub fn Board.new(grid: Grid, take things: List<Thing>, traveler: Square) -> Board {
+  claim succeeds
+    == (rules.all_have_room(grid, old things) and rules.can_stand(grid, old things, traveler))
   claim if succeeds {
     result.grid == grid and result.things == old things and result.traveler == traveler
   }
@@ -105,6 +78,10 @@ fn placing_refusal(grid: Grid, thing: Thing, others: [Thing]) -> Refusal? {
 }
 
 fn standing_refusal(grid: Grid, things: [Thing], alight: [Thing], square: Square) -> Refusal? {
+  proved require rules.all_have_room(grid, things)
+  proved require every thing: Thing { alight.has(thing) == rules.is_on_fire(things, thing) }
+  claim (result is none) == rules.can_stand(grid, things, square)
+
   if not grid.has(square) { return :edge }
   if top_at(things, square) is some(index) {
     top = things[index]

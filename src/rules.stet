@@ -1,7 +1,8 @@
 // The rules as the claims state them, a tile at a time. Nothing here runs, and it shares only the
 // word list and the directions with the code that it judges.
-import ./grid { Square }
+import ./grid { Grid, Square }
 import ./things { Thing }
+import ./words { Kind }
 
 // The columns of a word's tiles run from its start up to this one.
 spec fn end_of(thing: Thing) -> Int { thing.start.column + thing.word.size() }
@@ -43,5 +44,56 @@ pub spec fn is_on_fire(things: [Thing], thing: Thing) -> Bool {
 pub spec fn is_hot(things: [Thing], square: Square) -> Bool {
   any thing in things {
     is_on_fire(things, thing) and borders(thing, square.column, square.row)
+  }
+}
+
+pub spec fn is_on_board(grid: Grid, column: Int, row: Int) -> Bool {
+  0 <= column < grid.columns and 0 <= row < grid.rows
+}
+
+// Two words share a square only if one stands on ground or floats on water.
+pub spec fn can_share(one: Kind, other: Kind) -> Bool {
+  (one, other) is (:floats, :water) | (:water, :floats)
+    or (one is :ground and other is not :ground | :water)
+    or (other is :ground and one is not :ground | :water)
+}
+
+// Whether the word at `index` would have room among the others, if its first tile were here.
+pub spec fn has_room(grid: Grid, things: [Thing], index: Int, start: Int, row: Int) -> Bool {
+  things.get(index) is some(thing) and every column in start..start + thing.word.size() {
+    is_on_board(grid, column, row) and every j, other in things {
+      j == index or not lies_on(other, column, row) or can_share(thing.kind(), other.kind())
+    }
+  }
+}
+
+pub spec fn shares_a_square(thing: Thing, other: Thing) -> Bool {
+  any column in thing.start.column..end_of(thing) { lies_on(other, column, thing.start.row) }
+}
+
+pub spec fn is_afloat(things: [Thing], thing: Thing) -> Bool {
+  thing.kind() is :floats
+    and any water in things { water.kind() is :water and shares_a_square(water, thing) }
+}
+
+// Nothing here is solid or open water.
+pub spec fn has_footing(things: [Thing], square: Square) -> Bool {
+  (every thing in things {
+    not lies_on(thing, square.column, square.row) or thing.kind() is :ground | :shelter
+  })
+    or any boat in things {
+      lies_on(boat, square.column, square.row) and is_afloat(things, boat)
+    }
+}
+
+pub spec fn can_stand(grid: Grid, things: [Thing], square: Square) -> Bool {
+  is_on_board(grid, square.column, square.row)
+    and has_footing(things, square)
+    and not is_hot(things, square)
+}
+
+pub spec fn all_have_room(grid: Grid, things: [Thing]) -> Bool {
+  every i, thing in things {
+    has_room(grid, things, i, thing.start.column, thing.start.row)
   }
 }

@@ -27,6 +27,13 @@ pub fn Thing.covers(self, square: Square) -> Bool {
 }
 
 pub fn Thing.overlaps(self, other: Thing) -> Bool {
+  claim result == rules.shares_a_square(self, other)
+
+  spec first = max(@start.column, other.start.column)
+  prove if @start.row == other.start.row and first < other.start.column + other.word.size() {
+    rules.lies_on(other, first, @start.row)
+  }
+
   @start.row == other.start.row and @start.column < other.end() and other.start.column < @end()
 }
 
@@ -68,5 +75,7 @@ pub fn Thing.clashes_with(self, other: Thing) -> Bool {
 
 // A word that floats is afloat as soon as one of its tiles is on water.
 pub fn Thing.is_afloat(self, things: [Thing]) -> Bool {
+  claim result == rules.is_afloat(things, self)
+
   @kind() is :floats and things.any(thing => thing.kind() is :water and thing.overlaps(self))
 }

@@ -143,6 +143,11 @@ pub fn Board.walks(self) -> Map<Square, Direction?> {
 
 // Returns the index of the word that a step from this square would move, if there is one.
 pub fn Board.moved_by_step(self, from: Square, direction: Direction) -> Size? {
+  claim if result is some(index) { index < @things.size }
+  claim every i, thing in @things {
+    (result == i) == rules.is_moved(@things, thing, from, direction)
+  }
+
   ahead = try top_at(@things, from.toward(direction))
   thing = @things[ahead]
   if thing.kind() is :water {
@@ -168,6 +173,19 @@ pub fn Board.step(self, direction: Direction) -> Board {
 
   claim if succeeds { has_same_letters(result, self) }
 
+  // No step moves two words.
+  claim if succeeds {
+    every i, thing in @things {
+      every j in 0..i { result.things[i] == thing or result.things[j] == @things[j] }
+    }
+  }
+
+  // It does just what the rule says, and is only refused if no board could be the result.
+  claim if succeeds { rules.is_step(self, direction, result) }
+  claim every after: Board {
+    if rules.is_step(self, direction, after) { succeeds and result == after }
+  }
+
   var things = copy @things
   if @moved_by_step(@traveler, direction) is some(index) {
     things[index].start = @resting_place(index, direction)
@@ -178,11 +196,23 @@ pub fn Board.step(self, direction: Direction) -> Board {
 
 // Returns where a word that's pushed comes to a stop, or fails if it can't go even one square.
 fn Board.resting_place(self, index: Size, direction: Direction) -> Square {
+  require index < @things.size
+
+  claim succeeds == rules.has_room_along(self, index, direction, 1)
+  claim if succeeds { rules.comes_to_rest(self, index, direction, result) }
+
   var others = copy @things
   var thing = others.remove(index).moved(direction)
   if placing_refusal(@grid, thing, others) is some(refusal) { fail refusal }
+  spec var squares = 1
   while thing.kind() is :rolls and placing_refusal(@grid, thing.moved(direction), others) is none {
+    invariant thing.word == @things[index].word and squares >= 1
+    invariant rules.is_along(@things[index].start, direction, squares, thing.start)
+    invariant every n in 1..=squares { rules.has_room_along(self, index, direction, n) }
+    invariant thing.kind() is :rolls or squares == 1
+
     thing = thing.moved(direction)
+    spec squares += 1
   }
 
   thing.start

@@ -1,6 +1,7 @@
 // The rules as the claims state them, a tile at a time. Nothing here runs, and it shares only the
 // word list and the directions with the code that it judges.
-import ./grid { Grid, Square }
+import ./board { Board }
+import ./grid { Direction, Grid, Square }
 import ./things { Thing }
 import ./words { Kind }
 
@@ -96,4 +97,78 @@ pub spec fn all_have_room(grid: Grid, things: [Thing]) -> Bool {
   every i, thing in things {
     has_room(grid, things, i, thing.start.column, thing.start.row)
   }
+}
+
+// A step pushes a loose word that's on the square ahead.
+spec fn is_pushed(things: [Thing], thing: Thing, from: Square, direction: Direction) -> Bool {
+  thing.kind() is :slides | :rolls | :floats
+    and not is_afloat(things, thing)
+    and lies_on(thing, from.column + direction.columns, from.row + direction.rows)
+}
+
+spec fn is_open_water(things: [Thing], column: Int, row: Int) -> Bool {
+  (any thing in things { lies_on(thing, column, row) })
+    and every thing in things { not lies_on(thing, column, row) or thing.kind() is :water }
+}
+
+// A step toward open water sails the word that's underfoot.
+spec fn is_sailed(things: [Thing], thing: Thing, from: Square, direction: Direction) -> Bool {
+  is_afloat(things, thing)
+    and lies_on(thing, from.column, from.row)
+    and is_open_water(things, from.column + direction.columns, from.row + direction.rows)
+}
+
+pub spec fn is_moved(things: [Thing], thing: Thing, from: Square, direction: Direction) -> Bool {
+  is_pushed(things, thing, from, direction) or is_sailed(things, thing, from, direction)
+}
+
+// How far it is from one square to another, going this way.
+pub spec fn distance(from: Square, direction: Direction, to: Square) -> Int {
+  (to.column - from.column) * direction.columns + (to.row - from.row) * direction.rows
+}
+
+pub spec fn is_along(from: Square, direction: Direction, squares: Int, to: Square) -> Bool {
+  to.column == from.column + squares * direction.columns
+    and to.row == from.row + squares * direction.rows
+}
+
+pub spec fn has_room_along(before: Board, index: Int, direction: Direction, squares: Int) -> Bool {
+  before.things.get(index) is some(thing)
+    and has_room(
+      before.grid,
+      before.things,
+      index,
+      thing.start.column + squares * direction.columns,
+      thing.start.row + squares * direction.rows,
+    )
+}
+
+// A word that's moved goes straight ahead, and passes through nothing. One that rolls goes on until
+// it has no room, and any other goes one square.
+pub spec fn comes_to_rest(before: Board, index: Int, direction: Direction, start: Square) -> Bool {
+  thing = before.things.get(index) else return false
+  squares = distance(thing.start, direction, start)
+  squares >= 1
+    and is_along(thing.start, direction, squares, start)
+    and (every n in 1..=squares { has_room_along(before, index, direction, n) })
+    and if thing.kind() is :rolls {
+      not has_room_along(before, index, direction, squares + 1)
+    } else {
+      squares == 1
+    }
+}
+
+// The traveler goes one square, and nothing else changes but the place of a word that's moved.
+pub spec fn is_step(before: Board, direction: Direction, after: Board) -> Bool {
+  after.grid == before.grid
+    and is_along(before.traveler, direction, 1, after.traveler)
+    and after.things.size == before.things.size
+    and every i, thing in before.things {
+      after.things[i].word == thing.word
+        and if is_moved(before.things, thing, before.traveler, direction) {
+          comes_to_rest(before, i, direction, after.things[i].start)
+        } else {
+          after.things[i].start == thing.start
+        }
+    }
 }

@@ -3,7 +3,7 @@ import ./fire
 import ./grid { Direction, Grid, Square }
 import ./rules
 import ./things { Thing }
-import ./words { Word }
+import ./words { Word, has_inserted }
 
 // Why a move isn't allowed. Each word is spelled as it would have been after the move.
 pub type Refusal =
@@ -106,6 +106,12 @@ pub fn Board.is_won(self) -> Bool { @is_shelter(@traveler) }
 
 pub fn Board.play(self, action: Action) -> Board {
   claim if succeeds { has_same_letters(result, self) }
+
+  // An action is allowed just when the rules allow it, and has the result that they give.
+  claim if succeeds { rules.leads_to(self, action, result) }
+  claim every after: Board {
+    if rules.leads_to(self, action, after) { succeeds and result == after }
+  }
 
   match action {
     :step(direction) => @step(direction)
@@ -255,6 +261,12 @@ pub fn Board.shift(self, shift: Shift) -> Board {
     }
   }
 
+  // It's only refused if no board could be the result.
+  claim if succeeds { rules.is_shift(self, shift, result) }
+  claim every after: Board {
+    if rules.is_shift(self, shift, after) { succeeds and result == after }
+  }
+
   if shift.giver == shift.receiver { fail Refusal.same_word }
   giver = @things[shift.giver].word
   receiver = @things[shift.receiver]
@@ -278,15 +290,77 @@ fn listed(letters: [u8]) -> Word {
 // Returns each way to put this letter into another word that leaves both of them listed. There may
 // be no room for some of them.
 pub fn Board.shifts_of(self, giver: Size, offset: Size) -> List<Shift> {
+  require giver < @things.size and offset < @things[giver].word.size()
+
+  // No legal shift of this letter is missing, though another gap may give the same board.
+  claim every shift: Shift {
+    every after: Board {
+      if shift.giver == giver and shift.offset == offset and rules.is_shift(self, shift, after) {
+        any offered in result { rules.is_shift(self, offered, after) }
+      }
+    }
+  }
+
   var shifts = List<Shift>()
   word = @things[giver].word
   if Word.find(word.without(offset)) is none { return shifts }
+  letter = word.letters()[offset]
   for receiver, thing in @things {
+    invariant every i in 0..receiver {
+      i == giver or has_each_gap(shifts, giver, offset, i, @things[i].word, letter)
+    }
+
     if receiver == giver { continue }
-    for gap in thing.word.gaps_for(word.letters()[offset]) {
+    spec earlier = shifts
+    gaps = thing.word.gaps_for(letter)
+    for at, gap in gaps {
+      invariant every shift in earlier { shifts.has(shift) }
+      invariant every done in gaps[..at] {
+        shifts.has(Shift { giver, offset, receiver, gap: done })
+      }
+
       shifts.push(Shift { giver, offset, receiver, gap })
     }
   }
 
+  prove every shift: Shift {
+    every after: Board {
+      if shift.giver == giver and shift.offset == offset and rules.is_shift(self, shift, after) {
+        any offered in shifts { rules.is_shift(self, offered, after) }
+      }
+    }
+  } by {
+    prove has_each_gap(shifts, giver, offset, shift.receiver, @things[shift.receiver].word, letter)
+    prove has_inserted(
+      after.things[shift.receiver].word,
+      @things[shift.receiver].word,
+      letter,
+      shift.gap,
+    )
+  }
+
   shifts
+}
+
+// Whether there's a shift for each word that the letter could make of this one.
+spec fn has_each_gap(
+  shifts: [Shift],
+  giver: Int,
+  offset: Int,
+  receiver: Int,
+  word: Word,
+  letter: u8,
+) -> Bool {
+  every gap in 0..=word.size() {
+    every longer: Word {
+      if has_inserted(longer, word, letter, gap) {
+        any shift in shifts {
+          shift.giver == giver
+            and shift.offset == offset
+            and shift.receiver == receiver
+            and has_inserted(longer, word, letter, shift.gap)
+        }
+      }
+    }
+  }
 }

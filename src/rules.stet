@@ -1,6 +1,6 @@
 // The rules as the claims state them, a tile at a time. Nothing here runs, and it shares only the
 // word list and the directions with the code that it judges.
-import ./board { Board }
+import ./board { Action, Board, Shift }
 import ./grid { Direction, Grid, Square }
 import ./things { Thing }
 import ./words { Kind }
@@ -171,4 +171,38 @@ pub spec fn is_step(before: Board, direction: Direction, after: Board) -> Bool {
           after.things[i].start == thing.start
         }
     }
+}
+
+// One letter goes from one word to another, which grows into an empty square. Nothing else changes.
+// Both words are listed afterward, since a Board can hold no others.
+pub spec fn is_shift(before: Board, shift: Shift, after: Board) -> Bool {
+  giver = before.things.get(shift.giver) else return false
+  receiver = before.things.get(shift.receiver) else return false
+  from = giver.word.letters()
+  to = receiver.word.letters()
+  shift.giver != shift.receiver
+    and shift.offset < from.size
+    and shift.gap <= to.size
+    and after.grid == before.grid
+    and after.traveler == before.traveler
+    and after.things.size == before.things.size
+    and after.things[shift.giver].word.letters() == from[..shift.offset] + from[shift.offset + 1..]
+    and after.things[shift.receiver].word.letters()
+      == to[..shift.gap] + [from[shift.offset]] + to[shift.gap..]
+    and not (before.traveler.column == end_of(receiver)
+      and before.traveler.row == receiver.start.row)
+    and every i, thing in before.things {
+      after.things[i].start == thing.start
+        and (i == shift.giver or i == shift.receiver or after.things[i] == thing)
+        and (i == shift.receiver
+          or not lies_on(after.things[i], end_of(receiver), receiver.start.row))
+    }
+}
+
+// Whether this action is legal, with this result.
+pub spec fn leads_to(before: Board, action: Action, after: Board) -> Bool {
+  match action {
+    :step(direction) => is_step(before, direction, after)
+    :shift(shift) => is_shift(before, shift, after)
+  }
 }

@@ -72,7 +72,13 @@ fn sorted_entries() -> List<Entry> {
   all.sorted_by(entry => entry.text[..])
 }
 
-const entries: List<Entry> = sorted_entries()
+// The build fails if a word is listed twice.
+type Entries = List<Entry>
+  where every j in 0..it.size {
+    every i in 0..j { it[i].text.bytes < it[j].text.bytes }
+  }
+
+const entries: Entries = sorted_entries()
 
 // A word is nothing but a place in the list. So it can't be unlisted, and it has no behavior of its
 // own that could fall out of step with its spelling.
@@ -82,6 +88,9 @@ Word is Equal
 
 pub fn Word.find(letters: [u8]) -> Word? {
   claim if result is some(word) { word.letters() == letters }
+  claim every word: Word {
+    if word.letters() == letters { result == word }
+  }
 
   index = entries.partition_point(entry => entry.text.bytes < letters)
   if index < entries.size and entries[index].text.bytes == letters { Word { index } } else { none }
@@ -111,6 +120,15 @@ pub fn Word.with_letter(self, letter: u8, gap: Size) -> List<u8> {
 // Returns a gap for each listed word that this letter could make. Both sides of a letter that's the
 // same make the same word, so only the first counts.
 pub fn Word.gaps_for(self, letter: u8) -> List<Size> {
+  claim every gap in result { gap <= @size() }
+  claim every gap in 0..=@size() {
+    every longer: Word {
+      if has_inserted(longer, self, letter, gap) {
+        any first in result { has_inserted(longer, self, letter, first) }
+      }
+    }
+  }
+
   var gaps = List<Size>()
   for gap in 0..=@size() {
     is_repeat = gap > 0 and @letters()[gap - 1] == letter
@@ -118,4 +136,9 @@ pub fn Word.gaps_for(self, letter: u8) -> List<Size> {
   }
 
   gaps
+}
+
+pub spec fn has_inserted(longer: Word, word: Word, letter: u8, gap: Int) -> Bool {
+  0 <= gap <= word.size()
+    and longer.letters() == word.letters()[..gap] + [letter] + word.letters()[gap..]
 }

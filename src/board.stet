@@ -99,6 +99,8 @@ fn top_at(things: [Thing], square: Square) -> Size? {
 }
 
 pub fn Board.is_shelter(self, square: Square) -> Bool {
+  claim result == rules.is_sheltered(@things, square)
+
   @things.any(thing => thing.kind() is :shelter and thing.covers(square))
 }
 
@@ -130,12 +132,20 @@ pub fn Board.is_move(self, action: Action) -> Bool {
 // Returns each square that the traveler can walk to, nearest first, with the last step of a
 // shortest walk there. That's none for the traveler's own square.
 pub fn Board.walks(self) -> Map<Square, Direction?> {
+  claim every square, last_step in result { is_walk_to(self, square, last_step) }
+
   alight = fire.burning(@things)
   var walks = Map<Square, Direction?>(), waiting = Deque<Square>()
   walks[@traveler] = none
   waiting.push_back(@traveler)
   while waiting.pop_front() is some(square) {
+    invariant every each, last_step in walks { is_walk_to(self, each, last_step) }
+    invariant every each in waiting.items() { walks.has(each) }
+
     for direction in Direction.all {
+      invariant every each, last_step in walks { is_walk_to(self, each, last_step) }
+      invariant walks.has(square) and every each in waiting.items() { walks.has(each) }
+
       next = square.toward(direction)
       if not walks.has(next) and standing_refusal(@grid, @things, alight, next) is none {
         walks[next] = direction
@@ -145,6 +155,31 @@ pub fn Board.walks(self) -> Map<Square, Direction?> {
   }
 
   walks
+}
+
+// Whether a walk can end on this square with this step, or with none.
+pub spec fn is_walk_to(position: Board, square: Square, last_step: Direction?) -> Bool {
+  rules.can_stand(position.grid, position.things, square) and match last_step {
+    none => square == position.traveler
+    some(direction) => any from: Square {
+      rules.is_along(from, direction, 1, square)
+        and rules.can_stand(position.grid, position.things, from)
+    }
+  }
+}
+
+// The same board with the traveler on another square, if that can be stood on.
+pub spec fn Board.with_traveler(self, square: Square) -> Board {
+  if rules.can_stand(@grid, @things, square) { Board { ..self, traveler: square } } else { self }
+}
+
+// A step between two squares that can be stood on is legal, and moves nothing.
+pub proof fn walking_is_legal(position: Board, from: Square, direction: Direction, to: Square) {
+  require rules.can_stand(position.grid, position.things, from)
+  require rules.can_stand(position.grid, position.things, to)
+  require rules.is_along(from, direction, 1, to)
+
+  claim rules.is_step(position.with_traveler(from), direction, position.with_traveler(to))
 }
 
 // Returns the index of the word that a step from this square would move, if there is one.

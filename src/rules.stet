@@ -206,3 +206,15 @@ pub spec fn leads_to(before: Board, action: Action, after: Board) -> Bool {
     :shift(shift) => is_shift(before, shift, after)
   }
 }
+
+pub spec fn is_sheltered(things: [Thing], square: Square) -> Bool {
+  any thing in things {
+    thing.kind() is :shelter and lies_on(thing, square.column, square.row)
+  }
+}
+
+// Whether each action of the plan is legal in its turn, and the traveler ends in a shelter.
+pub spec fn wins(position: Board, plan: [Action]) -> Bool {
+  action = plan.first() else return is_sheltered(position.things, position.traveler)
+  any next: Board { leads_to(position, action, next) and wins(next, plan[1..]) }
+}

@@ -17,6 +17,11 @@ pub type Refusal =
   | no_room(Word, Word)  // The first would grow into the second.
   | traveler_in_the_way(Word)
 
+// Whether the move might be allowed if the traveler stood elsewhere.
+pub fn Refusal.is_about_traveler(self) -> Bool {
+  self is :edge | :no_footing(_) | :too_hot(_) | :traveler_in_the_way(_)
+}
+
 // Takes the letter at `offset` from one word, and puts it into another with `gap` letters before
 // it.
 pub data Shift { giver: Size, offset: Size, receiver: Size, gap: Size }
@@ -53,6 +58,10 @@ Board is Equal
 pub fn Board.new(grid: Grid, take things: List<Thing>, traveler: Square) -> Board {
   claim succeeds
     == (rules.all_have_room(grid, old things) and rules.can_stand(grid, old things, traveler))
+  claim if fails reason {
+    reason.is_about_traveler() == rules.all_have_room(grid, old things)
+  }
+
   claim if succeeds {
     result.grid == grid and result.things == old things and result.traveler == traveler
   }
@@ -81,6 +90,7 @@ fn standing_refusal(grid: Grid, things: [Thing], alight: [Thing], square: Square
   proved require rules.all_have_room(grid, things)
   proved require every thing: Thing { alight.has(thing) == rules.is_on_fire(things, thing) }
   claim (result is none) == rules.can_stand(grid, things, square)
+  claim if result is some(reason) { reason.is_about_traveler() }
 
   if not grid.has(square) { return :edge }
   if top_at(things, square) is some(index) {
@@ -133,6 +143,7 @@ pub fn Board.is_move(self, action: Action) -> Bool {
 // shortest walk there. That's none for the traveler's own square.
 pub fn Board.walks(self) -> Map<Square, Direction?> {
   claim every square, last_step in result { is_walk_to(self, square, last_step) }
+  claim is_enclosure(self, result.keys())
 
   alight = fire.burning(@things)
   var walks = Map<Square, Direction?>(), waiting = Deque<Square>()
@@ -141,8 +152,17 @@ pub fn Board.walks(self) -> Map<Square, Direction?> {
   while waiting.pop_front() is some(square) {
     invariant every each, last_step in walks { is_walk_to(self, each, last_step) }
     invariant every each in waiting.items() { walks.has(each) }
+    invariant walks.has(@traveler)
+    invariant every each, _ in walks {
+      waiting.items().has(each) or has_steps(self, walks, each, Direction.all)
+    }
 
-    for direction in Direction.all {
+    for at, direction in Direction.all {
+      invariant walks.has(@traveler) and has_steps(self, walks, square, Direction.all[..at])
+      invariant every each, _ in walks {
+        each == square or waiting.items().has(each) or has_steps(self, walks, each, Direction.all)
+      }
+
       invariant every each, last_step in walks { is_walk_to(self, each, last_step) }
       invariant walks.has(square) and every each in waiting.items() { walks.has(each) }
 
@@ -164,6 +184,36 @@ pub spec fn is_walk_to(position: Board, square: Square, last_step: Direction?) -
     some(direction) => any from: Square {
       rules.is_along(from, direction, 1, square)
         and rules.can_stand(position.grid, position.things, from)
+    }
+  }
+}
+
+spec fn has_steps(
+  position: Board,
+  walks: Map<Square, Direction?>,
+  from: Square,
+  directions: [Direction],
+) -> Bool {
+  every direction in directions {
+    every to: Square {
+      if rules.is_along(from, direction, 1, to)
+          and rules.can_stand(position.grid, position.things, to) {
+        walks.has(to)
+      }
+    }
+  }
+}
+
+// The traveler is on one of these squares, can stand on each, and can't walk out of them.
+pub spec fn is_enclosure(position: Board, squares: [Square]) -> Bool {
+  squares.has(position.traveler) and every from in squares {
+    rules.can_stand(position.grid, position.things, from) and every direction: Direction {
+      every to: Square {
+        if rules.is_along(from, direction, 1, to)
+            and rules.can_stand(position.grid, position.things, to) {
+          squares.has(to)
+        }
+      }
     }
   }
 }
@@ -302,6 +352,13 @@ pub fn Board.shift(self, shift: Shift) -> Board {
     if rules.is_shift(self, shift, after) { succeeds and result == after }
   }
 
+  // Where the traveler stands makes no difference to the words, or to any other kind of refusal.
+  claim every after: Board {
+    if after.grid == @grid and rules.respells(@things, shift, after.things) {
+      (succeeds and result.things == after.things) or (fails reason and reason.is_about_traveler())
+    }
+  }
+
   if shift.giver == shift.receiver { fail Refusal.same_word }
   giver = @things[shift.giver].word
   receiver = @things[shift.receiver]
@@ -330,8 +387,12 @@ pub fn Board.shifts_of(self, giver: Size, offset: Size) -> List<Shift> {
   // No legal shift of this letter is missing, though another gap may give the same board.
   claim every shift: Shift {
     every after: Board {
-      if shift.giver == giver and shift.offset == offset and rules.is_shift(self, shift, after) {
-        any offered in result { rules.is_shift(self, offered, after) }
+      if shift.giver == giver
+          and shift.offset == offset
+          and rules.respells(@things, shift, after.things) {
+        any offered in result {
+          offered.receiver == shift.receiver and rules.respells(@things, offered, after.things)
+        }
       }
     }
   }
@@ -360,8 +421,12 @@ pub fn Board.shifts_of(self, giver: Size, offset: Size) -> List<Shift> {
 
   prove every shift: Shift {
     every after: Board {
-      if shift.giver == giver and shift.offset == offset and rules.is_shift(self, shift, after) {
-        any offered in shifts { rules.is_shift(self, offered, after) }
+      if shift.giver == giver
+          and shift.offset == offset
+          and rules.respells(@things, shift, after.things) {
+        any offered in shifts {
+          offered.receiver == shift.receiver and rules.respells(@things, offered, after.things)
+        }
       }
     }
   } by {

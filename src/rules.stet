@@ -173,30 +173,35 @@ pub spec fn is_step(before: Board, direction: Direction, after: Board) -> Bool {
     }
 }
 
-// One letter goes from one word to another, which grows into an empty square. Nothing else changes.
-// Both words are listed afterward, since a Board can hold no others.
-pub spec fn is_shift(before: Board, shift: Shift, after: Board) -> Bool {
-  giver = before.things.get(shift.giver) else return false
-  receiver = before.things.get(shift.receiver) else return false
+// One letter goes from one word to another, which grows into a square that no word is on. No other
+// word changes. Both are listed afterward, since a Thing can hold no others.
+pub spec fn respells(before: [Thing], shift: Shift, after: [Thing]) -> Bool {
+  giver = before.get(shift.giver) else return false
+  receiver = before.get(shift.receiver) else return false
   from = giver.word.letters()
   to = receiver.word.letters()
   shift.giver != shift.receiver
     and shift.offset < from.size
     and shift.gap <= to.size
+    and after.size == before.size
+    and after[shift.giver].word.letters() == from[..shift.offset] + from[shift.offset + 1..]
+    and after[shift.receiver].word.letters()
+      == to[..shift.gap] + [from[shift.offset]] + to[shift.gap..]
+    and every i, thing in before {
+      after[i].start == thing.start
+        and (i == shift.giver or i == shift.receiver or after[i] == thing)
+        and (i == shift.receiver or not lies_on(after[i], end_of(receiver), receiver.start.row))
+    }
+}
+
+// The traveler stays put, and isn't on the square that the word grows into.
+pub spec fn is_shift(before: Board, shift: Shift, after: Board) -> Bool {
+  receiver = before.things.get(shift.receiver) else return false
+  respells(before.things, shift, after.things)
     and after.grid == before.grid
     and after.traveler == before.traveler
-    and after.things.size == before.things.size
-    and after.things[shift.giver].word.letters() == from[..shift.offset] + from[shift.offset + 1..]
-    and after.things[shift.receiver].word.letters()
-      == to[..shift.gap] + [from[shift.offset]] + to[shift.gap..]
     and not (before.traveler.column == end_of(receiver)
       and before.traveler.row == receiver.start.row)
-    and every i, thing in before.things {
-      after.things[i].start == thing.start
-        and (i == shift.giver or i == shift.receiver or after.things[i] == thing)
-        and (i == shift.receiver
-          or not lies_on(after.things[i], end_of(receiver), receiver.start.row))
-    }
 }
 
 // Whether this action is legal, with this result.

@@ -3,15 +3,19 @@
 // Walking is free and can always be reversed, so the search treats all the squares that the
 // traveler can walk between as one position. It has no limit, so when it finds nothing, there's no
 // way.
-import ./board { Action, Board }
-import ./grid { Direction, Square }
+part proofs/solver
+
+import ./board { Action, Board, Shift, is_enclosure }
+import ./grid { Direction, Grid, Square }
 import ./rules { leads_to, wins }
 import ./things { Thing }
 
 // How a position was reached: in the position at `parent`, walk to `from`, and do `action`.
 type Origin { parent: Size, from: Square, action: Action }
 
-type Position { board: Board, origin: Origin? }
+// `squares` are those that the traveler can walk to, nearest first.
+type Position { board: Board, squares: List<Square>, origin: Origin? }
+  claim is_enclosure(@board, @squares)
 
 type Search {
   start: Board,
@@ -22,40 +26,45 @@ type Search {
   claim every i, position in @positions {
     is_origin(@start, @positions[..i], position.origin, position.board)
   }
-
-// Whether `origin` is a legal way to reach this board from one of the earlier positions.
-spec fn is_origin(start: Board, earlier: [Position], origin: Origin?, position: Board) -> Bool {
-  way = origin else return position == start
-  way.parent < earlier.size
-    and leads_to(earlier[way.parent].board.with_traveler(way.from), way.action, position)
-}
+  claim every position in @positions { position.board.grid == @start.grid }
+  claim every each: Board {
+    if is_marked(@seen, @start.grid, each) { is_among(@positions, each) }
+  }
 
 // Returns every step and shift on the way, or none if there's no way.
 pub fn solve(start: Board) -> List<Action>? {
   claim if result is some(plan) { wins(start, plan) }
+  claim if result is none {
+    every plan: List<Action> { not wins(start, plan) }
+  }
 
   var search = Search { start }, next = 0
   search.add(start, none)
   while next < search.positions.size {
     invariant search.start == start
+      and is_among(search.positions, start)
+      and next <= search.positions.size
+    invariant every i in 0..next { is_explored(search.positions, search.positions[i]) }
 
     position = search.positions[next].board
-    squares = position.walks().keys()
+    squares = search.positions[next].squares
     if squares.first_where(square => position.is_shelter(square)) is some(shelter) {
       return search.actions_to(next, shelter)
     }
 
+    spec before = search
     search.add_shifts(next, position, squares)
     search.add_pushes(next, position, squares)
+    proof has_explored(search.positions, before.positions[next])
+    prove every i in 0..next { is_explored(search.positions, search.positions[i]) } by {
+      prove is_explored(before.positions, before.positions[i])
+    }
+
     next += 1
   }
 
+  prove every plan: List<Action> { not wins(start, plan) } by { cannot_win(search, start, plan) }
   none
-}
-
-// A search only adds positions.
-spec fn Search.extends(self, earlier: Search) -> Bool {
-  @start == earlier.start and earlier.positions.is_prefix_of(@positions)
 }
 
 fn Search.has_seen(self, things: [Thing], index: Size) -> Bool {
@@ -64,21 +73,54 @@ fn Search.has_seen(self, things: [Thing], index: Size) -> Bool {
 
 fn Search.add(edit self, take position: Board, origin: Origin?) {
   proved require is_origin(@start, @positions, origin, position)
-  claim @extends(old self)
+  proved require position.grid == @start.grid
+  claim @extends(old self) and is_among(@positions, old position)
 
   grid = position.grid
   if @has_seen(position.things, grid.index_of(position.traveler)) { return }
-  edit marks = @seen.get_or_insert(position.things, List.filled(grid.area(), false))
-  for square, _ in position.walks() { marks[grid.index_of(square)] = true }
-  @positions.push(Position { board: position, origin })
+  squares = position.walks().keys()
+  mark(edit @seen.get_or_insert(position.things, List.filled(grid.area(), false)), grid, squares)
+  @positions.push(Position { board: position, squares, origin })
+}
+
+fn mark(edit marks: List<Bool>, grid: Grid, squares: [Square]) {
+  proved require every square in squares { rules.is_on_board(grid, square.column, square.row) }
+  claim every square: Square {
+    if has_mark(marks, grid, square) { has_mark(old marks, grid, square) or squares.has(square) }
+  }
+
+  for square in squares {
+    invariant every each: Square {
+      if has_mark(marks, grid, each) { has_mark(old marks, grid, each) or squares.has(each) }
+    }
+
+    prove every each: Square {
+      if rules.is_on_board(grid, each.column, each.row) and each != square {
+        number_of(grid, each) != number_of(grid, square)
+      }
+    } by {
+      numbers_differ(grid, each, square)
+    }
+
+    marks[grid.index_of(square)] = true
+  }
 }
 
 fn Search.add_pushes(edit self, parent: Size, position: Board, squares: [Square]) {
   proved require parent < @positions.size and @positions[parent].board == position
+  proved require @positions[parent].squares == squares
   claim @extends(old self)
+  claim every from in squares { has_pushes(@positions, position, from, Direction.all) }
 
-  for from in squares {
-    for direction in Direction.all {
+  for i, from in squares {
+    invariant @extends(old self)
+    invariant every done in squares[..i] { has_pushes(@positions, position, done, Direction.all) }
+
+    for j, direction in Direction.all {
+      invariant @extends(old self)
+      invariant every done in squares[..i] { has_pushes(@positions, position, done, Direction.all) }
+      invariant has_pushes(@positions, position, from, Direction.all[..j])
+
       if position.moved_by_step(from, direction) is none { continue }
       pushed = walked_to(position, from).step(direction) catch _ { continue }
       @add(pushed, Origin { parent, from, action: :step(direction) })
@@ -88,33 +130,62 @@ fn Search.add_pushes(edit self, parent: Size, position: Board, squares: [Square]
 
 fn Search.add_shifts(edit self, parent: Size, position: Board, squares: [Square]) {
   proved require parent < @positions.size and @positions[parent].board == position
+  proved require @positions[parent].squares == squares
   claim @extends(old self)
+  claim every shift: Shift { has_shift(@positions, position, squares, shift) }
 
   for giver, thing in position.things {
+    invariant @extends(old self)
+    invariant every shift: Shift {
+      if shift.giver < giver { has_shift(@positions, position, squares, shift) }
+    }
+
     for offset in 0..thing.word.size() {
-      for shift in position.shifts_of(giver, offset) {
+      invariant @extends(old self)
+      invariant every shift: Shift {
+        if shift.giver < giver or (shift.giver == giver and shift.offset < offset) {
+          has_shift(@positions, position, squares, shift)
+        }
+      }
+
+      spec before = self
+      shifts = position.shifts_of(giver, offset)
+      for i, shift in shifts {
+        invariant @extends(old self) and @extends(before)
+        invariant every done in shifts[..i] { has_shift(@positions, position, squares, done) }
+
         @add_shift(parent, position, squares, shift)
+      }
+
+      prove every shift: Shift {
+        if shift.giver == giver and shift.offset == offset {
+          has_shift(@positions, position, squares, shift)
+        }
       }
     }
   }
 }
 
 // A shift can close a gap or light a fire, so it matters where the traveler is at the time.
-fn Search.add_shift(
-  edit self,
-  parent: Size,
-  position: Board,
-  squares: [Square],
-  shift: board.Shift,
-) {
+fn Search.add_shift(edit self, parent: Size, position: Board, squares: [Square], shift: Shift) {
   proved require parent < @positions.size and @positions[parent].board == position
-  claim @extends(old self)
+  proved require @positions[parent].squares == squares
+  claim @extends(old self) and has_shift(@positions, position, squares, shift)
 
   var respelled: List<Thing>? = none
-  for from in squares {
+  for i, from in squares {
+    invariant @extends(old self) and has_shift(@positions, position, squares[..i], shift)
+    invariant if respelled is some(things) {
+      every after: Board {
+        if after.grid == position.grid and rules.respells(position.things, shift, after.things) {
+          after.things == things
+        }
+      }
+    }
+
     if respelled is some(things) and @has_seen(things, position.grid.index_of(from)) { continue }
     shifted = walked_to(position, from).shift(shift) catch refusal {
-      if refusal is :traveler_in_the_way(_) | :no_footing(_) | :too_hot(_) { continue }
+      if refusal.is_about_traveler() { continue }
       return  // Standing elsewhere wouldn't help.
     }
 
@@ -167,17 +238,4 @@ fn Search.actions_to(self, last: Size, end: Square) -> List<Action> {
     backward.push(origin.action)
     (index, square) = (origin.parent, origin.from)
   }
-}
-
-spec fn wins_from(position: Board, square: Square, plan: [Action]) -> Bool {
-  not rules.can_stand(position.grid, position.things, square)
-    or wins(position.with_traveler(square), plan)
-}
-
-proof fn wins_after(before: Board, action: Action, after: Board, backward: [Action]) {
-  require leads_to(before, action, after) and wins(after, backward.reversed())
-
-  claim wins(before, (backward + [action]).reversed())
-
-  prove (backward + [action]).reversed()[1..] == backward.reversed()
 }

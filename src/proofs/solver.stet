@@ -1,0 +1,130 @@
+// The terms and lemmas that the solver's proofs use.
+part of solver
+
+// Whether `origin` is a legal way to reach this board from one of the earlier positions.
+spec fn is_origin(start: Board, earlier: [Position], origin: Origin?, position: Board) -> Bool {
+  way = origin else return position == start
+  way.parent < earlier.size
+    and leads_to(earlier[way.parent].board.with_traveler(way.from), way.action, position)
+}
+
+spec fn wins_from(position: Board, square: Square, plan: [Action]) -> Bool {
+  not rules.can_stand(position.grid, position.things, square)
+    or wins(position.with_traveler(square), plan)
+}
+
+proof fn wins_after(before: Board, action: Action, after: Board, backward: [Action]) {
+  require leads_to(before, action, after) and wins(after, backward.reversed())
+
+  claim wins(before, (backward + [action]).reversed())
+
+  prove (backward + [action]).reversed()[1..] == backward.reversed()
+}
+
+// Whether a position has these words, and the traveler's square is one of its squares.
+spec fn is_among(positions: [Position], position: Board) -> Bool {
+  any each in positions {
+    each.board.things == position.things and each.squares.has(position.traveler)
+  }
+}
+
+// A search only adds positions.
+spec fn Search.extends(self, earlier: Search) -> Bool {
+  @start == earlier.start and earlier.positions.is_prefix_of(@positions) and every each: Board {
+    if is_among(earlier.positions, each) { is_among(@positions, each) }
+  }
+}
+
+spec fn number_of(grid: Grid, square: Square) -> Int { square.row * grid.columns + square.column }
+
+proof fn numbers_differ(grid: Grid, one: Square, other: Square) {
+  require rules.is_on_board(grid, one.column, one.row)
+    and rules.is_on_board(grid, other.column, other.row)
+    and one != other
+
+  claim number_of(grid, one) != number_of(grid, other)
+}
+
+spec fn has_mark(marks: [Bool], grid: Grid, square: Square) -> Bool {
+  rules.is_on_board(grid, square.column, square.row) and marks.get(number_of(grid, square)) == true
+}
+
+spec fn is_marked(seen: Map<List<Thing>, List<Bool>>, grid: Grid, position: Board) -> Bool {
+  seen.get(position.things) is some(marks) and has_mark(marks, grid, position.traveler)
+}
+
+// Whether the search has whatever these steps from this square lead to, if they move a word.
+spec fn has_pushes(
+  positions: [Position],
+  position: Board,
+  from: Square,
+  directions: [Direction],
+) -> Bool {
+  every direction in directions {
+    every after: Board {
+      if rules.is_step(position.with_traveler(from), direction, after) {
+        after.things == position.things or is_among(positions, after)
+      }
+    }
+  }
+}
+
+// Whether the search has whatever this shift leads to, from each of these squares.
+spec fn has_shift(positions: [Position], position: Board, squares: [Square], shift: Shift) -> Bool {
+  every from in squares {
+    every after: Board {
+      if rules.is_shift(position.with_traveler(from), shift, after) { is_among(positions, after) }
+    }
+  }
+}
+
+// None of the position's squares is a shelter, and the search has whatever any action leads to.
+spec fn is_explored(positions: [Position], position: Position) -> Bool {
+  every from in position.squares {
+    not rules.is_sheltered(position.board.things, from) and every action: Action {
+      every after: Board {
+        if leads_to(position.board.with_traveler(from), action, after) {
+          is_among(positions, after)
+        }
+      }
+    }
+  }
+}
+
+// A step that moves no word is a walk, which stays in the same position.
+proof fn has_explored(positions: [Position], position: Position) {
+  require positions.has(position)
+  require every from in position.squares {
+    not rules.is_sheltered(position.board.things, from)
+      and has_pushes(positions, position.board, from, Direction.all)
+  }
+
+  require every shift: Shift {
+    has_shift(positions, position.board, position.squares, shift)
+  }
+
+  claim is_explored(positions, position)
+}
+
+// Once every position is explored, no plan can leave them, and none of them is won.
+proof fn cannot_win(search: Search, position: Board, plan: [Action]) {
+  require every each in search.positions { is_explored(search.positions, each) }
+  require position.grid == search.start.grid and is_among(search.positions, position)
+  decreases plan.size
+
+  claim not wins(position, plan)
+
+  prove every each in search.positions {
+    if each.board.things == position.things {
+      each.board.with_traveler(position.traveler) == position
+    }
+  }
+
+  if plan.first() is some(action) {
+    prove every next: Board {
+      if leads_to(position, action, next) { not wins(next, plan[1..]) }
+    } by {
+      cannot_win(search, next, plan[1..])
+    }
+  }
+}

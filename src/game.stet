@@ -1,5 +1,6 @@
 // One attempt at a scene, with its history.
 import ./board { Action, Board, has_same_letters }
+import ./rules
 import ./scenes { Scene }
 
 pub type Game {
@@ -20,6 +21,11 @@ pub fn Game.play(edit self, action: Action) {
   claim if fails { identical(self, old self) }
   claim if succeeds { @board == (old @board).play(action) and @scene == old @scene }
 
+  // No legal action is refused.
+  claim every after: Board {
+    if rules.leads_to(old @board, action, after) { succeeds and @board == after }
+  }
+
   // A move is added to the history, so that `undo` returns to the board before it.
   claim if succeeds {
     @history
@@ -27,6 +33,9 @@ pub fn Game.play(edit self, action: Action) {
   }
 
   claim if succeeds and @board.things != (old @board).things { @history.last() == old @board }
+
+  // Walking is free.
+  claim if succeeds and @board.things == (old @board).things { @history == old @history }
 
   next = @board.play(action)
   if @board.is_move(action) { @history.push(@board) }

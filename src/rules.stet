@@ -100,7 +100,7 @@ pub spec fn all_have_room(grid: Grid, things: [Thing]) -> Bool {
 }
 
 // A step pushes a loose word that's on the square ahead.
-spec fn is_pushed(things: [Thing], thing: Thing, from: Square, direction: Direction) -> Bool {
+pub spec fn is_pushed(things: [Thing], thing: Thing, from: Square, direction: Direction) -> Bool {
   thing.kind() is :slides | :rolls | :floats
     and not is_afloat(things, thing)
     and lies_on(thing, from.column + direction.columns, from.row + direction.rows)
@@ -112,7 +112,7 @@ spec fn is_open_water(things: [Thing], column: Int, row: Int) -> Bool {
 }
 
 // A step toward open water sails the word that's underfoot.
-spec fn is_sailed(things: [Thing], thing: Thing, from: Square, direction: Direction) -> Bool {
+pub spec fn is_sailed(things: [Thing], thing: Thing, from: Square, direction: Direction) -> Bool {
   is_afloat(things, thing)
     and lies_on(thing, from.column, from.row)
     and is_open_water(things, from.column + direction.columns, from.row + direction.rows)
@@ -222,4 +222,8 @@ pub spec fn is_sheltered(things: [Thing], square: Square) -> Bool {
 pub spec fn wins(position: Board, plan: [Action]) -> Bool {
   action = plan.first() else return is_sheltered(position.things, position.traveler)
   any next: Board { leads_to(position, action, next) and wins(next, plan[1..]) }
+}
+
+pub spec fn can_be_won(position: Board) -> Bool {
+  any plan: List<Action> { wins(position, plan) }
 }

@@ -34,9 +34,7 @@ type Search {
 // Returns every step and shift on the way, or none if there's no way.
 pub fn solve(start: Board) -> List<Action>? {
   claim if result is some(plan) { wins(start, plan) }
-  claim if result is none {
-    every plan: List<Action> { not wins(start, plan) }
-  }
+  claim (result is not none) == rules.can_be_won(start)
 
   var search = Search { start }, next = 0
   search.add(start, none)

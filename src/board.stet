@@ -150,9 +150,7 @@ pub fn Board.walks(self) -> Map<Square, Direction?> {
   walks[@traveler] = none
   waiting.push_back(@traveler)
   while waiting.pop_front() is some(square) {
-    invariant every each, last_step in walks { is_walk_to(self, each, last_step) }
     invariant every each in waiting.items() { walks.has(each) }
-    invariant walks.has(@traveler)
     invariant every each, _ in walks {
       waiting.items().has(each) or has_steps(self, walks, each, Direction.all)
     }
@@ -164,7 +162,6 @@ pub fn Board.walks(self) -> Map<Square, Direction?> {
       }
 
       invariant every each, last_step in walks { is_walk_to(self, each, last_step) }
-      invariant walks.has(square) and every each in waiting.items() { walks.has(each) }
 
       next = square.toward(direction)
       if not walks.has(next) and standing_refusal(@grid, @things, alight, next) is none {

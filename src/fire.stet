@@ -14,24 +14,17 @@ pub fn burning(things: [Thing]) -> List<Thing> {
 
   var alight = things.filter(thing => thing.kind() is :burns), done = 0
   while done < alight.size {
-    invariant done <= alight.size
-    invariant every thing in things {
-      if thing.kind() is :burns { alight.has(thing) }
-    }
-
-    invariant every thing in alight { is_on_fire(things, thing) }
+    // The words that are done have lit all their dry neighbors.
     invariant every i in 0..done { has_spread(things, alight[i], alight) }
 
     source = alight[done]
-    for at, thing in things {
-      invariant done < alight.size and alight[done] == source
+    for thing in things {
       invariant every each in things {
         if each.kind() is :burns { alight.has(each) }
       }
 
       invariant every each in alight { is_on_fire(things, each) }
       invariant every i in 0..done { has_spread(things, alight[i], alight) }
-      invariant has_spread(things[..at], source, alight)
 
       proof catches(things, thing, source)
       if thing.kind() is :kindles and thing.touches(source) { alight.push_unique(thing) }

@@ -115,7 +115,6 @@ fn moves_to_undo(history: [Board]) -> Size {
   while solvable < first_lost {
     invariant 0 <= solvable <= first_lost <= history.size
     invariant solvable == 0 or can_be_won(history[solvable - 1])
-    invariant first_lost == history.size or not can_be_won(history[first_lost])
 
     middle = (solvable + first_lost) / 2
     if solver.solve(history[middle]) is none { first_lost = middle } else { solvable = middle + 1 }

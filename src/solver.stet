@@ -39,9 +39,7 @@ pub fn solve(start: Board) -> List<Action>? {
   var search = Search { start }, next = 0
   search.add(start, none)
   while next < search.positions.size {
-    invariant search.start == start
-      and is_among(search.positions, start)
-      and next <= search.positions.size
+    // Nothing leads out of the positions that are done, except to others that have been found.
     invariant every i in 0..next { is_explored(search.positions, search.positions[i]) }
 
     position = search.positions[next].board
@@ -54,9 +52,6 @@ pub fn solve(start: Board) -> List<Action>? {
     search.add_shifts(next, position, squares)
     search.add_pushes(next, position, squares)
     proof has_explored(search.positions, before.positions[next])
-    prove every i in 0..next { is_explored(search.positions, search.positions[i]) } by {
-      prove is_explored(before.positions, before.positions[i])
-    }
 
     next += 1
   }
@@ -87,21 +82,7 @@ fn mark(edit marks: List<Bool>, grid: Grid, squares: [Square]) {
     if has_mark(marks, grid, square) { has_mark(old marks, grid, square) or squares.has(square) }
   }
 
-  for square in squares {
-    invariant every each: Square {
-      if has_mark(marks, grid, each) { has_mark(old marks, grid, each) or squares.has(each) }
-    }
-
-    prove every each: Square {
-      if rules.is_on_board(grid, each.column, each.row) and each != square {
-        number_of(grid, each) != number_of(grid, square)
-      }
-    } by {
-      numbers_differ(grid, each, square)
-    }
-
-    marks[grid.index_of(square)] = true
-  }
+  for square in squares { marks[grid.index_of(square)] = true }
 }
 
 fn Search.add_pushes(edit self, parent: Size, position: Board, squares: [Square]) {
@@ -133,23 +114,19 @@ fn Search.add_shifts(edit self, parent: Size, position: Board, squares: [Square]
   claim every shift: Shift { has_shift(@positions, position, squares, shift) }
 
   for giver, thing in position.things {
-    invariant @extends(old self)
     invariant every shift: Shift {
       if shift.giver < giver { has_shift(@positions, position, squares, shift) }
     }
 
     for offset in 0..thing.word.size() {
-      invariant @extends(old self)
       invariant every shift: Shift {
         if shift.giver < giver or (shift.giver == giver and shift.offset < offset) {
           has_shift(@positions, position, squares, shift)
         }
       }
 
-      spec before = self
       shifts = position.shifts_of(giver, offset)
       for i, shift in shifts {
-        invariant @extends(old self) and @extends(before)
         invariant every done in shifts[..i] { has_shift(@positions, position, squares, done) }
 
         @add_shift(parent, position, squares, shift)

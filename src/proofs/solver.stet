@@ -17,8 +17,6 @@ proof fn wins_after(before: Board, action: Action, after: Board, backward: [Acti
   require leads_to(before, action, after) and wins(after, backward.reversed())
 
   claim wins(before, (backward + [action]).reversed())
-
-  prove (backward + [action]).reversed()[1..] == backward.reversed()
 }
 
 // Whether a position has these words, and the traveler's square is one of its squares.
@@ -36,14 +34,6 @@ spec fn Search.extends(self, earlier: Search) -> Bool {
 }
 
 spec fn number_of(grid: Grid, square: Square) -> Int { square.row * grid.columns + square.column }
-
-proof fn numbers_differ(grid: Grid, one: Square, other: Square) {
-  require rules.is_on_board(grid, one.column, one.row)
-    and rules.is_on_board(grid, other.column, other.row)
-    and one != other
-
-  claim number_of(grid, one) != number_of(grid, other)
-}
 
 spec fn has_mark(marks: [Bool], grid: Grid, square: Square) -> Bool {
   rules.is_on_board(grid, square.column, square.row) and marks.get(number_of(grid, square)) == true

@@ -1,5 +1,5 @@
 // The rules as the claims state them, a tile at a time. Nothing here runs, and it shares only the
-// word list and the directions with the code that it judges.
+// types, the word list and the directions with the code that it judges.
 import ./board { Action, Board, Shift }
 import ./grid { Direction, Grid, Square }
 import ./things { Thing }

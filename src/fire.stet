@@ -14,11 +14,18 @@ pub fn burning(things: [Thing]) -> List<Thing> {
 
   var alight = things.filter(thing => thing.kind() is :burns), done = 0
   while done < alight.size {
+    // Nothing is lit without a cause. The proof is slow if it has to find this for itself.
+    invariant every thing in alight { is_on_fire(things, thing) }
+
     // The words that are done have lit all their dry neighbors.
     invariant every i in 0..done { has_spread(things, alight[i], alight) }
 
     source = alight[done]
-    for thing in things {
+    for at, thing in things {
+      // The source stays in the list while its neighbors are lit, one at a time.
+      invariant done < alight.size
+        and alight[done] == source
+        and has_spread(things[..at], source, alight)
       invariant every each in things {
         if each.kind() is :burns { alight.has(each) }
       }

@@ -93,6 +93,13 @@ fn cells_of_word(screen: Str, thing: Thing) -> List<List<Char>> {
   List.filled_by(thing.word.size(), offset => cells_of(screen, thing.square_at(offset)).0)
 }
 
+// How many times a sentence says to press u. That's once, unless it gives a number of times.
+fn presses_asked(said: Str) -> Int {
+  (_, some(rest)) = said.cut_text("Press u ") else panic("it doesn't say to press u: {said}")
+  [number, "times", ..] = rest.words().list() else return 1
+  number.to_int() else panic("{number} isn't a number: {said}")
+}
+
 // No fewer moves would do, and no more are needed.
 fn take_back(edit player: Player, said: Str) {
   var count = 0
@@ -171,6 +178,13 @@ test "a dead end on the screen gives the right number of moves to take back" {
   _ = player.press("6{right}{up}{left}{right} kkk  ")
   expect player.app.game.moves() == 2
   expect follow_hint(edit player) == "no" and player.app.game.moves() == 0
+}
+
+test "pressing u as the hint says gets out of a dead end that's two moves deep" {
+  var player = Player {}
+  said = speech(player.press("6{right}{up}{left}{right} kkk  h"))
+  _ = player.press("u".repeat(presses_asked(said)))
+  expect solver.solve(player.app.game.board) is not none
 }
 
 test "a nudge doesn't give the move away" {

@@ -100,17 +100,17 @@ fn presses_asked(said: Str) -> Int {
   number.to_int() else panic("{number} isn't a number: {said}")
 }
 
-// No fewer moves would do, and no more are needed.
+// No fewer presses would do, and no more are needed.
 fn take_back(edit player: Player, said: Str) {
-  var count = 0
-  while solver.solve(player.app.game.board) is none {
-    expect player.app.game.moves() > 0
+  count = presses_asked(said)
+  for _ in 0..count {
+    expect solver.solve(player.app.game.board) is none and player.app.game.moves() > 0
     _ = player.press("u")
-    count += 1
   }
 
-  moves = count.with_noun("move", "moves")
-  expect said == "There's no way to shelter from here. Press u to take back {moves}."
+  expect solver.solve(player.app.game.board) is not none
+  expect said.starts_with("There's no way to shelter from here. Press u ")
+  expect said.ends_with(" to take back {count.with_noun("move", "moves")}.")
 }
 
 // Asks for a hint and does as it says. Returns which kind of hint it was.
@@ -185,6 +185,26 @@ test "pressing u as the hint says gets out of a dead end that's two moves deep" 
   said = speech(player.press("6{right}{up}{left}{right} kkk  h"))
   _ = player.press("u".repeat(presses_asked(said)))
   expect solver.solve(player.app.game.board) is not none
+}
+
+// Moves the K from PEAK to PLAN, or back.
+fn trade_the_k(edit player: Player) {
+  var screen = player.press(" ")
+  while not screen.contains("Without this K") { screen = player.press("k") }
+  _ = player.press("  ")
+}
+
+test "the hint gets a player out of a dead end, however long they played before it and in it" {
+  (before, after) = (each(0, 2), each(0, 1, 2, 3, 11))
+  var player = Player {}
+  _ = player.press("6")
+  for _ in 0..before { trade_the_k(edit player) }
+
+  // The mistake is to push the PLAN into a corner.
+  _ = player.press("{right}{up}{left}{right}")
+  for _ in 0..after { trade_the_k(edit player) }
+  expect player.app.game.moves() == before + 1 + after
+  expect follow_hint(edit player) == "no" and player.app.game.moves() == before
 }
 
 test "a nudge doesn't give the move away" {

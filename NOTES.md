@@ -22,5 +22,5 @@
 - Heat and fire don't pass across corners. Only an empty square is drawn hot, though ground, a boat or a shelter beside a fire is too hot as well.
 - A letter that's covered shows in small type below whatever is on it, and can still be moved. While the cursor is on it, it trades places with the letter above.
 - Undo also takes back the walking since that move. A restart can't be undone.
-- At a dead end, a hint says how many moves to take back.
+- At a dead end, a hint says how many times to press u, which takes back one move each time.
 - Every scene is open from the start. Nothing is saved, so stars last until the program ends.

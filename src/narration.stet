@@ -93,6 +93,10 @@ pub fn advice(position: Board, hint: Hint) -> Text {
       first = if hint.walk.is_empty() { "" } else { "follow the arrows, and then " }
       "Hint: {first}move the {Char(letter)} from {giver.text()} to {receiver.text()}, to make {longer}."
     }
-    :undo(count) => "There's no way to shelter from here. Press u to take back {count.with_noun("move", "moves")}."
+    :undo(count) => {
+      times = if count == 1 { "" } else { " {count} times" }
+      moves = count.with_noun("move", "moves")
+      "There's no way to shelter from here. Press u{times} to take back {moves}."
+    }
   }
 }

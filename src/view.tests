@@ -181,6 +181,16 @@ test "the cursor hides no letter, even where a boat and the traveler are on the 
   }
 }
 
+test "the traveler stays in sight while standing on the letter that a hint marks" {
+  // The WAITER's I makes a PLAIN, and the traveler steps onto it.
+  screen = screen_after("6 ii {right}{right} {up}hh")
+  expect screen.contains("follow the arrows, and then move the I from PLAIN to BAT")
+  expect screen.contains("[I]")
+
+  board_rows_shown = screen.lines()[2..2 + board_rows].join("\n")
+  expect board_rows_shown.count("(") == 1 and board_rows_shown.count(")") == 1
+}
+
 fn cart_row(screen: Str) -> Size? {
   screen.lines().find_where(line => line.contains("C │ A │ R │ T"))
 }

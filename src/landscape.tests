@@ -1,5 +1,8 @@
+import random
 import ./board { Shift }
+import ./helpers { random_board }
 import ./maps
+import ./players { traveler_seen }
 
 fn drawn(position: Board, marked: [Tile] = []) -> List<Text> {
   draw(position, marked, 0).text().lines().map(line => "{line.trim_end()}")
@@ -27,6 +30,25 @@ test "a marked letter trades places with the one that covers it" {
     " ▏B │[E]│ A │ T",
     " ╰s╯ ╰o╯ ╰a╯ ╰─╯",
   ]
+}
+
+test "the traveler can be seen on any square, whichever word is marked" {
+  var rng = random.new(1), layers_underfoot = Set<Size>()
+  for _ in 0..60 {
+    start = random_board(edit rng, columns: 6, rows: 5)
+    for square in start.grid.squares() {
+      position = Board.new(start.grid, start.things, square) catch _ { continue }
+      layers_underfoot.add(tiles.on_square(position, square).size)
+      for thing in 0..position.things.size {
+        var frame = draw(position, tiles.of_word(position, thing), 0)
+        mark_step(edit frame, square, :up)
+        expect traveler_seen(frame.text().lines()) == square
+      }
+    }
+  }
+
+  // The traveler has to have stood on grass, on one word, and on a boat over water.
+  expect layers_underfoot.keys().sorted() == [0, 1, 2]
 }
 
 test "a word that has caught fire is drawn alight, with hot squares beside it, until it's put out" {

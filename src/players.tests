@@ -57,3 +57,17 @@ pub fn letters_seen(screen: Str, grid: Grid) -> List<u8> {
   letters = cells.filter(cell => cell is 'A'..='Z' | 'a'..='z')
   letters.map(letter => u8(Int(letter))).upper_ascii().sorted()
 }
+
+// Returns the square that has the only pair of parentheses in these lines of a board.
+pub fn traveler_seen(lines: [Str]) -> Square? {
+  drawing = lines.join("\n")
+  if drawing.count("(") != 1 or drawing.count(")") != 1 { return none }
+  line = try lines.find_where(each => each.contains("("))
+  cells = lines[line].char_list()
+  middle = ((try cells.find('(')) + (try cells.find(')'))) / 2
+  if line % 2 == 0 and middle % 4 == 2 {
+    Square { column: middle / 4, row: line / 2 }
+  } else {
+    none
+  }
+}

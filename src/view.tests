@@ -1,6 +1,9 @@
 import random
 import ./board
-import ./players { Player, arrow_key, down, escape, left, letters_seen, right, screen_after, up }
+import ./grid { Square }
+import ./players {
+  Player, arrow_key, down, escape, left, letters_seen, right, screen_after, traveler_seen, up,
+}
 import ./words { Word }
 
 test "the first screen has the scene, its story and the keys" {
@@ -129,7 +132,9 @@ fn letters_on(position: board.Board) -> List<u8> {
   position.things.flat_map(thing => copy thing.word.letters()).sorted()
 }
 
-test "no keys lose a letter or break the screen" {
+fn board_lines(screen: Str) -> List<Str> { copy screen.lines()[2..2 + board_rows] }
+
+test "no keys lose a letter or the traveler, or break the screen" {
   set_time_limit(120s)
   keys = [up, down, left, right, up, " ", " ", " ", "hh", "hh   ", escape, "u", "?", "o", "s"]
   var player = Player {}, rng = random.new(each(1, 2))
@@ -139,7 +144,9 @@ test "no keys lose a letter or break the screen" {
     expect not screen.contains("…")
     start = player.app.game.scene.start()
     expect letters_on(player.app.game.board) == letters_on(start)
-    if not player.app.is_guide_open { expect letters_seen(screen, start.grid) == letters_on(start) }
+    if player.app.is_guide_open { continue }
+    expect letters_seen(screen, start.grid) == letters_on(start)
+    expect traveler_seen(board_lines(screen)) == player.app.game.board.traveler
   }
 }
 
@@ -167,7 +174,7 @@ test "every letter can be seen once, all along each scene's solution" {
   }
 }
 
-test "the cursor hides no letter, even where a boat and the traveler are on the water" {
+test "the cursor hides nothing, even where a boat and the traveler are on the water" {
   var player = Player {}
   _ = player.press("3")
   for _ in 0..each(5, 6) { _ = player.follow_hint() }
@@ -177,7 +184,9 @@ test "the cursor hides no letter, even where a boat and the traveler are on the 
   _ = player.press(" ")
   letters = letters_on(position)
   for _ in letters {
-    expect letters_seen(player.press(right), position.grid) == letters
+    screen = player.press(right)
+    expect letters_seen(screen, position.grid) == letters
+    expect traveler_seen(board_lines(screen)) == position.traveler
   }
 }
 
@@ -186,9 +195,7 @@ test "the traveler stays in sight while standing on the letter that a hint marks
   screen = screen_after("6 ii {right}{right} {up}hh")
   expect screen.contains("follow the arrows, and then move the I from PLAIN to BAT")
   expect screen.contains("[I]")
-
-  board_rows_shown = screen.lines()[2..2 + board_rows].join("\n")
-  expect board_rows_shown.count("(") == 1 and board_rows_shown.count(")") == 1
+  expect traveler_seen(board_lines(screen)) == Square { column: 7, row: 6 }
 }
 
 fn cart_row(screen: Str) -> Size? {

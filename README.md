@@ -42,7 +42,7 @@ The proofs stop at the board, the game, the solver and a hint's data, and don't 
 - That the solver answers at all, and that its plan has the fewest moves. It's compared with a plain search on 3,000 small boards.
 - That each scene can be solved at its par, and that one hint after another gets there, without going in circles.
 - What a hint shows. A test player reads the arrows, the marked letter and the sentence from the screen, and each has to come true.
-- That every letter can be seen just once, even under a boat, the traveler or the cursor, that the right empty squares are drawn hot, and that only a win at par earns a ★.
+- That every letter can be seen just once, even under a boat, the traveler or the cursor, that the traveler can always be seen, that the right empty squares are drawn hot, and that only a win at par earns a ★.
 - The kind of a word from each family, the directions, the reading of maps, and all else about the screen and the keys.
 
 The moves are also compared with a separate model of the rules, in case a claim and the code share a mistake.

@@ -43,6 +43,7 @@ const grass = Color.rgb(26, 44, 34)
 const faint = Color.rgb(70, 98, 78)
 const marker = Color.rgb(176, 32, 200)
 const scorched = Color.rgb(84, 30, 22)
+const traveler_style = Style { color: white, background: :rgb(214, 40, 72), bold: true }
 
 pub fn size(grid: Grid) -> (Size, Size) {
   (grid.columns * square_width + 1, grid.rows * square_height)
@@ -78,8 +79,12 @@ pub fn draw(position: Board, marked: [Tile], beat: Int) -> Frame {
 }
 
 fn mark_tile(edit frame: Frame, position: Board, tile: Tile) {
+  square = tile.square(position)
+
+  // The traveler's parentheses move out to make room for the letter, as in ([E]).
+  if square == position.traveler { put(edit frame, square, (-1, 0), "(   )", traveler_style) }
   style = Style { color: white, background: marker, bold: true }
-  put(edit frame, tile.square(position), (0, 0), "[{Char(tile.letter(position))}]", style)
+  put(edit frame, square, (0, 0), "[{Char(tile.letter(position))}]", style)
 }
 
 table arrow(direction: Direction) -> Str {
@@ -139,9 +144,8 @@ fn draw_tile(edit frame: Frame, thing: Thing, offset: Size, tile: Look, below: C
 
 // The traveler is made of a name too.
 fn draw_traveler(edit frame: Frame, square: Square, below: Color) {
-  legs = Style { color: white, background: below, bold: true }
-  put(edit frame, square, (0, 0), "(I)", Style { ..legs, background: :rgb(214, 40, 72) })
-  put(edit frame, square, (0, 1), "/ \\", legs)
+  put(edit frame, square, (0, 0), "(I)", traveler_style)
+  put(edit frame, square, (0, 1), "/ \\", Style { ..traveler_style, background: below })
 }
 
 // A letter that's under another word, the traveler or a marked tile shows in the lower row, so none

@@ -32,6 +32,14 @@ test "a marked letter trades places with the one that covers it" {
   ]
 }
 
+test "a marked letter that's underfoot shows inside the traveler" {
+  aboard = maps.read("Sea. Boat .@..").step(:up).step(:up)
+  expect drawn(aboard, [Tile { thing: 1, offset: 1 }])[..2] == [
+    " ▏B ([O]) A │ T",
+    " ╰s╯ /e\\ ╰a╯ ╰─╯",
+  ]
+}
+
 test "the traveler can be seen on any square, whichever word is marked" {
   var rng = random.new(1), layers_underfoot = Set<Size>()
   for _ in 0..60 {

@@ -19,7 +19,7 @@
 - A push moves one word, never a chain. The traveler steps into the square that it left.
 - A word that floats is afloat as soon as one tile is on water. All of it can then be walked on, and it can't be pushed.
 - A shift is refused if it would sink a word, turn the ground under a word or the traveler into something else that can't bear them, or light a fire beside the traveler.
-- Heat and fire don't pass across corners. Only an empty square is drawn hot, though ground, a boat or a shelter beside a fire is too hot as well.
+- Heat and fire don't pass across corners. Only an empty square is drawn hot, though ground, a boat or a shelter beside a fire is too hot as well. That can't come about in any of the seven scenes.
 - A letter that's covered shows in small type below whatever is on it, and can still be moved. While the cursor is on it, it trades places with the letter above. A letter underfoot that the cursor or a hint marks shows inside the traveler, as `([E])`.
 - Undo also takes back the walking since that move. A restart can't be undone.
 - At a dead end, a hint says how many times to press u, which takes back one move each time.

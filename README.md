@@ -40,7 +40,7 @@ The proofs stop at the board, the game, the solver and a hint's data, and don't 
 
 ## What's only tested
 - That the solver answers at all, and that its plan has the fewest moves. It's compared with a plain search on 3,000 small boards.
-- That each scene can be solved at its par, and that one hint after another gets there, without going in circles.
+- That each scene can be solved at its par, and that one hint after another gets there, without going in circles. For each position that a player can reach in the seven scenes, the solver answers, and if there's a way, the hint leads one move nearer. That's tried from one of the squares that the traveler can walk between.
 - What a hint shows. A test player reads the arrows, the marked letter and the sentence from the screen, and each has to come true.
 - That every letter can be seen just once, even under a boat, the traveler or the cursor, that the traveler can always be seen, that the right empty squares are drawn hot, and that only a win at par earns a ★.
 - The kind of a word from each family, the directions, the reading of maps, and all else about the screen and the keys.

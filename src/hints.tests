@@ -1,6 +1,9 @@
 import random
-import ./helpers { every_action }
+import ./fire
+import ./helpers { every_action, moves_to_win }
 import ./scenes { Scene }
+import ./things { Thing }
+import ./tiles
 
 // Does the first thing that a hint says, as a player would who asks again at every step.
 fn follow_hint(edit current: Game) {
@@ -73,4 +76,72 @@ test "moves that were made after the mistake are counted too" {
   peak = current.board.things.find_where(thing => thing.word.text() == "PEAK") else panic("no PEAK")
   current.play(:shift(current.board.shifts_of(peak, 3)[0]))
   expect find(current).advice == :undo(2)
+}
+
+// Returns a game for each position that a player can get into and still play on from. Boards that
+// differ only by a walk are one position.
+fn every_position(scene: Scene) -> List<Game> {
+  var games = List<Game>(), seen = Set<(List<Thing>, Square)>()
+  var waiting: List<Game> = [Game.new(scene)]
+  while waiting.pop() is some(first) {
+    if first.board.is_won() or seen.has((first.board.things, first.board.traveler)) { continue }
+    games.push(first)
+    actions = offered_actions(first.board)
+    var walking: List<Game> = [first]
+    while walking.pop() is some(current) {
+      place = (current.board.things, current.board.traveler)
+      if current.board.is_won() or seen.has(place) { continue }
+      seen.add(place)
+      for action in actions {
+        var next = copy current
+        next.play(action) catch _ { continue }
+        if next.moves() == current.moves() { walking.push(next) } else { waiting.push(next) }
+      }
+    }
+  }
+
+  games
+}
+
+fn offered_actions(position: Board) -> List<Action> {
+  var actions = Direction.all.map(direction => Action.step(direction))
+  for thing in 0..position.things.size {
+    for tile in tiles.of_word(position, thing) {
+      actions += position.shifts_of(thing, tile.offset).map(shift => Action.shift(shift))
+    }
+  }
+
+  actions
+}
+
+fn moves_left(position: Board) -> Size? { moves_to_win(position, try solver.solve(position)) }
+
+test "from every position of every scene, a hint leads one move nearer to shelter" {
+  set_time_limit(120s)
+  for start in every_position(each(Scene.all)) {
+    before = moves_left(start.board) else continue
+    hint = find(start)
+    var current = copy start
+    for (_, direction) in hint.walk { current.play(:step(direction)) }
+    if hint.advice is :shift(shift) { current.play(:shift(shift)) }
+    expect if before == 0 {
+      current.board.is_won()
+    } else {
+      moves_left(current.board) == before - 1
+    }
+  }
+}
+
+// Only an empty square is drawn hot, so a scene that fails this needs more to be drawn.
+test "in no scene can ground, a boat or a shelter be beside a fire" {
+  set_time_limit(120s)
+  for current in every_position(each(Scene.all)) {
+    things = current.board.things
+    alight = fire.burning(things)
+    for thing in things {
+      if thing.kind() is :ground | :shelter or thing.is_afloat(things) {
+        expect not alight.any(source => source.touches(thing))
+      }
+    }
+  }
 }

@@ -29,7 +29,8 @@ src/rules.stet states the rules a tile at a time, apart from the code that plays
 - **Fire.** The words on fire are exactly those that burn, and those that kindle from them along a chain of neighbors.
 - **A shift** puts the chosen letter in the chosen gap, and changes nothing else. A word never grows onto a square that has another word or the traveler on it.
 - **A step** takes the traveler one square that way, respells nothing, and moves at most one word: the loose one ahead, or the boat underfoot if there's open water ahead. That word goes the same way and passes through nothing. It goes one square, or if it rolls, until it has no room.
-- **No legal move is refused,** whether it's a step or a shift. The list of places for a letter has every legal one, counting both sides of a double letter as one.
+- **No legal move is refused,** whether it's a step or a shift. The list of places for a letter has every legal one, counting both sides of a double letter as one, and none of them moves another letter.
+- **A game** begins on the scene's own board with no moves made, and is won exactly when the traveler is in a shelter.
 - **Undo** brings back the board as it was just before the last move. Walking isn't counted as a move, and a refused action changes nothing.
 - **The solver's plan** can be played, and ends in a shelter. It says "no way" only when no plan of any length would win.
 - **A hint** is the beginning of a plan that wins, whenever there is one. Its path starts under the traveler and joins up, and it names the word that's really pushed or sailed. At a dead end, taking back as many moves as it says leads to a board that can be won, and one fewer doesn't.

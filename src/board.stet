@@ -114,7 +114,11 @@ pub fn Board.is_shelter(self, square: Square) -> Bool {
   @things.any(thing => thing.kind() is :shelter and thing.covers(square))
 }
 
-pub fn Board.is_won(self) -> Bool { @is_shelter(@traveler) }
+pub fn Board.is_won(self) -> Bool {
+  claim result == rules.is_sheltered(@things, @traveler)
+
+  @is_shelter(@traveler)
+}
 
 pub fn Board.play(self, action: Action) -> Board {
   claim if succeeds { has_same_letters(result, self) }
@@ -380,6 +384,15 @@ fn listed(letters: [u8]) -> Word {
 // be no room for some of them.
 pub fn Board.shifts_of(self, giver: Size, offset: Size) -> List<Shift> {
   require giver < @things.size and offset < @things[giver].word.size()
+
+  // Each one moves this letter and no other, into a gap of another word.
+  claim every offered in result {
+    offered.giver == giver
+      and offered.offset == offset
+      and offered.receiver != giver
+      and offered.receiver < @things.size
+      and offered.gap <= @things[offered.receiver].word.size()
+  }
 
   // No legal shift of this letter is missing, though another gap may give the same board.
   claim every shift: Shift {

@@ -13,7 +13,11 @@ pub type Game {
   claim has_same_letters(@board, @scene.start())
   claim every earlier in @history { has_same_letters(earlier, @scene.start()) }
 
-pub fn Game.new(scene: Scene) -> Game { Game { scene, board: scene.start() } }
+pub fn Game.new(scene: Scene) -> Game {
+  claim result.scene == scene and result.board == scene.start() and result.history.is_empty()
+
+  Game { scene, board: scene.start() }
+}
 
 pub fn Game.moves(self) -> Size { @history.size }
 

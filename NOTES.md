@@ -1,11 +1,8 @@
 # Notes
 
 ## Open questions about the spec
-- **What does "burns" do, if no letter may be destroyed?** Here fire uses nothing up. It makes the squares beside it too hot to enter, and it spreads through dry words for as long as they touch it.
-- **How far can the player reach?** The spec doesn't say, so a letter can move between any two words in the scene, wherever the traveler stands.
-- **Is flat ground "occupied"?** Here it is. A word can be pushed over a DESERT, but it can't grow onto one.
-- **Should one key be able to throw an attempt away?** Here r and 1 to 7 do, with no question and no undo. It's easy to do by mistake, since r also jumps to an R while a letter is being chosen. The alternative is to let u take back a restart.
-- **Should stars be saved?** Here they last until the program ends, and q quits without asking. Saving them would need access to a file.
+- **Should Ctrl-C ask about unsaved work in the workshop?** The ticket only says that q asks. Here Ctrl-C ends the program at once, as it does in the game, and the work is lost.
+- **Does a word that floats look hot while it's on land?** Here it doesn't, since it's pushed and not entered. It counts as a boat once it's afloat.
 
 ## Rules that must always hold
 1. No letter is ever created or destroyed.
@@ -13,17 +10,39 @@
 3. An object behaves like what it spells now, whatever it spelled before.
 4. A word never grows into a square that another word or the traveler is on, or off the board.
 5. The traveler is never inside something solid, in open water or beside a fire.
-6. A hint never misleads: following hints gets the traveler to shelter, and "no way" means that there's none.
-7. Every scene can be solved, and any move can be taken back.
+6. A hint never misleads. Once one has shown a way, following them gets the traveler to shelter. One that has no way to show says how many times to press u to reach a board from which it has.
+7. Every scene that the game lets anyone play can be solved, and any move can be taken back.
+8. A par is the fewest moves, and "no way" means that there's none. A search that gives up says "can't tell".
+9. A search is limited by work and not by time, so a file gets the same verdict everywhere, the workshop included.
+10. A saved scene opens as exactly the scene that was designed.
+11. Nothing but s in the workshop changes a file, and with no arguments no file is touched.
 
 ## Other rules that a player would notice
-- A letter can't move within its own word.
+### Playing
+- A letter can move between any two words in the scene, wherever the traveler stands, but not within its own word.
+- A word can be pushed over flat ground, but it can't grow onto it.
+- Fire uses nothing up. It makes the squares beside it too hot to enter, and it spreads through dry words for as long as they touch it.
 - A push moves one word, never a chain. The traveler steps into the square that it left.
 - A word that floats is afloat as soon as one tile is on water. All of it can then be walked on, and it can't be pushed.
 - A shift is refused if it would sink a word, turn the ground under a word or the traveler into something else that can't bear them, or light a fire beside the traveler.
-- Heat and fire don't pass across corners. Only an empty square is drawn hot, though ground, a boat or a shelter beside a fire is too hot as well. That can't come about in any of the seven scenes.
+- Heat and fire don't pass across corners. A square that's too hot to enter has a `^`. On ground, a boat or a shelter, that's to the right of the letter and of the pattern below it.
 - A letter that's covered shows in small type below whatever is on it, and can still be moved. While the cursor is on it, it trades places with the letter above. A letter underfoot that the cursor or a hint marks shows inside the traveler, as `([E])`.
-- Undo also takes back the walking since that move. A restart can't be undone, and opening a scene restarts it, even the one that's open.
+- Undo also takes back the walking since that move. A restart doesn't ask and can't be undone, and opening a scene restarts it, even the one that's open.
+- Stars last until the program ends, and q quits the game without asking.
 - While a letter is being chosen, every letter key jumps, so h, u, r and q don't do their usual jobs until Esc is pressed.
-- At a dead end, a hint says how many times to press u, which takes back one move each time.
+- At a dead end, a hint says how many times to press u, which takes back one move each time. That's the fewest presses that will do, unless the hint says that it can't tell.
+- The screen waits while a hint or a verdict is searched for.
 - Every scene is open from the start.
+
+### Scene files
+- A trailing line of nothing but spaces or tabs counts as blank. A space in the map, a blank line inside it and a byte order mark are mistakes. Spaces in the title and the story are kept.
+- Only a file's first mistake is reported.
+- If several of the files to be played have no par, each one's line is printed.
+- More than seven files to play, `--check` with no file, and `--edit` with any other argument are mistakes in the command line, and exit 2. `--edit` exits 1 for a bad or unreadable file.
+
+### The workshop
+- A file has one thing on a square, so neither a word nor the traveler can be put on ground, water or a shelter.
+- While a word is being typed, every letter key types, and the arrows move the word. A refused word stays there to be mended. If more words begin that way than fit beside the board, the rest are counted.
+- Work is unsaved when the design differs from the one that was opened or last saved, so an edit that's undone isn't. A new file isn't made until s is pressed.
+- When q asks, y quits, and n or Esc goes back.
+- s writes Unix line ends, and no trailing blank lines.

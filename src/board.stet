@@ -95,8 +95,7 @@ fn standing_refusal(grid: Grid, things: [Thing], alight: [Thing], square: Square
   if not grid.has(square) { return :edge }
   if top_at(things, square) is some(index) {
     top = things[index]
-    has_footing = top.kind() is :ground | :shelter or top.is_afloat(things)
-    if not has_footing { return :no_footing(top.word) }
+    if not top.gives_footing(things) { return :no_footing(top.word) }
   }
 
   :too_hot((try fire.heating(alight, square)).word)

@@ -132,7 +132,6 @@ test "from every position of every scene, a hint leads one move nearer to shelte
   }
 }
 
-// Only an empty square is drawn hot, so a scene that fails this needs more to be drawn.
 test "in no scene can ground, a boat or a shelter be beside a fire" {
   set_time_limit(120s)
   for current in every_position(each(Scene.all)) {

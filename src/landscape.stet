@@ -43,6 +43,7 @@ const grass = Color.rgb(26, 44, 34)
 const faint = Color.rgb(70, 98, 78)
 const marker = Color.rgb(176, 32, 200)
 const scorched = Color.rgb(84, 30, 22)
+const hot_style = Style { color: look(:flame).color, background: scorched }
 const traveler_style = Style { color: white, background: :rgb(214, 40, 72), bold: true }
 
 pub fn size(grid: Grid) -> (Size, Size) {
@@ -67,6 +68,10 @@ pub fn draw(position: Board, marked: [Tile], beat: Int) -> Frame {
 
       draw_tile(edit frame, thing, offset, tile, backdrop(position, thing.square_at(offset)))
     }
+  }
+
+  for square in position.grid.squares() {
+    if fire.heating(alight, square) is not none { scorch_footing(edit frame, position, square) }
   }
 
   draw_traveler(edit frame, position.traveler, backdrop(position, position.traveler))
@@ -119,10 +124,18 @@ fn draw_earth(edit frame: Frame, square: Square, is_hot: Bool) {
   put(edit frame, square, (-1, 0), "  ·  ", plain)
   put(edit frame, square, (-1, 1), "     ", plain)
   if is_hot {
-    hot = Style { color: look(:flame).color, background: scorched }
-    put(edit frame, square, (0, 0), " ^ ", hot)
-    put(edit frame, square, (0, 1), "   ", hot)
+    put(edit frame, square, (0, 0), " ^ ", hot_style)
+    put(edit frame, square, (0, 1), "   ", hot_style)
   }
+}
+
+// Marks a tile that only the heat keeps the traveler off. The marks go down its right side, which
+// no letter uses, and the lower one still shows under the cursor.
+fn scorch_footing(edit frame: Frame, position: Board, square: Square) {
+  top = tiles.on_square(position, square).last() else return
+  if not position.things[top.thing].gives_footing(position.things) { return }
+  put(edit frame, square, (2, 0), "^", hot_style)
+  put(edit frame, square, (2, 1), "^", hot_style)
 }
 
 fn draw_tile(edit frame: Frame, thing: Thing, offset: Size, tile: Look, below: Color) {

@@ -80,6 +80,48 @@ test "a word that has caught fire is drawn alight, with hot squares beside it, u
   ]
 }
 
+test "ground, a shelter and a boat look hot just where they're too hot to enter" {
+  expect drawn(maps.read("FireSand Hut..@.."))[..4] == [
+    " ▏F │ I │ R │ E  ▏S^  A   N   D",
+    " ^^^ ^'^ ^^^ ^'^ . ^ . . . . . .",
+    " ▏H^│ U^│ T^  ^   ·  (I)  ·   ·",
+    " ▌∩^ ▌∩^ ▌∩^         / \\",
+  ]
+
+  afloat = maps.read("FireSea. ....Raft .......@").step(:up)
+  expect drawn(afloat)[..2]
+    == [" ▏F │ I │ R │ E  ▏R^│ A │ F │ T", " ^^^ ^'^ ^^^ ^'^ ╰s^ ╰e╯ ╰a╯ ╰─╯"]
+
+  expect drawn(afloat, [Tile { thing: 2, offset: 0 }])[..2]
+    == [" ▏F │ I │ R │ E  [R]│ A │ F │ T", " ^^^ ^'^ ^^^ ^'^ ╰s^ ╰e╯ ╰a╯ ╰─╯"]
+}
+
+test "a square has a ^ beside its letter exactly when it's only heat that keeps the traveler off" {
+  var rng = random.new(1), kinds = Set<Text>()
+  for _ in 0..1500 {
+    var position = random_board(edit rng, columns: 6, rows: 5)
+    for _ in 0..10 {
+      position = position.step(Direction.all[rng.below(4)]) catch _ { continue }
+    }
+
+    lines = drawn(position)
+    for square in position.grid.squares() {
+      top = tiles.on_square(position, square).last() else continue
+      is_too_hot = {
+        _ = Board.new(position.grid, position.things, square)
+        false
+      } catch reason {
+        reason is :too_hot(_)
+      }
+
+      expect (lines[square.row * 2].char_list().get(square.column * 4 + 3) == '^') == is_too_hot
+      if is_too_hot { kinds.add(position.things[top.thing].kind().name) }
+    }
+  }
+
+  expect kinds.keys().sorted() == ["floats", "ground", "shelter"]
+}
+
 test "words that behave differently never have the same pattern" {
   (one, other) = (each(Family.all), each(Family.all))
   expect one.kind == other.kind or look(one).pattern != look(other).pattern

@@ -79,3 +79,8 @@ pub fn Thing.is_afloat(self, things: [Thing]) -> Bool {
 
   @kind() is :floats and things.any(thing => thing.kind() is :water and thing.overlaps(self))
 }
+
+// Whether the traveler can stand on this word, where nothing is on top of it and no fire is near.
+pub fn Thing.gives_footing(self, things: [Thing]) -> Bool {
+  @kind() is :ground | :shelter or @is_afloat(things)
+}

@@ -36,7 +36,7 @@
 
 ### Scene files
 - A trailing line of nothing but spaces or tabs counts as blank. A space in the map, a blank line inside it and a byte order mark are mistakes. Spaces in the title and the story are kept.
-- Only a file's first mistake is reported.
+- Only one of a file's mistakes is reported.
 - If several of the files to be played have no par, each one's line is printed.
 - More than seven files to play, `--check` with no file, and `--edit` with any other argument are mistakes in the command line, and exit 2. `--edit` exits 1 for a bad or unreadable file.
 

@@ -5,33 +5,44 @@ import ./grid { Grid, Square }
 import ./things { Thing }
 import ./words { Word }
 
-pub type MapError = uneven_rows | not_one_traveler | unlisted(Square)
+pub type MapError =
+  | uneven_row(Size)
+  | no_capital(Square)
+  | unlisted(Square, Text)
+  | no_traveler
+  | second_traveler(Square)
+  | beside_fire(Square)
 
-pub fn read(map: Str) -> Board {
-  rows = map.words().list()
+// The rows are parted by spaces or line ends.
+pub fn read(map: Str) -> Board { read_rows(map.bytes.words().list()) }
+
+pub fn read_rows(rows: [[u8]]) -> Board {
   grid = Grid { columns: rows.first()?.size else 0, rows: rows.size }
-  if rows.any(line => line.size != grid.columns) { fail MapError.uneven_rows }
-
-  var things = List<Thing>(), travelers = List<Square>()
+  var things = List<Thing>(), traveler: Square? = none
   for row, line in rows {
+    if line.size != grid.columns { fail MapError.uneven_row(row) }
     var column = 0
     while column < line.size {
       start = Square { column, row }
       column += 1
       match line[start.column] {
         '.' => {}
-        '@' => travelers.push(start)
-        else => {
-          column = line.bytes.skip(column, small_letters)
-          letters = line.bytes[start.column..column].upper_ascii()
-          things.push(Thing { word: Word.find(letters) else fail MapError.unlisted(start), start })
+        '@' if traveler is none => traveler = start
+        '@' => fail MapError.second_traveler(start)
+        'A'..='Z' => {
+          column = line.skip(column, small_letters)
+          letters = line[start.column..column].upper_ascii()
+          word = Word.find(letters) else fail MapError.unlisted(start, letters.utf8_lossy())
+          things.push(Thing { word, start })
         }
+        else => fail MapError.no_capital(start)
       }
     }
   }
 
-  [traveler] = travelers else fail MapError.not_one_traveler
-  Board.new(grid, things, traveler)
+  // A picture has one thing on each square, so that leaves just one rule to break.
+  square = traveler else fail MapError.no_traveler
+  Board.new(grid, things, square) catch _ { fail MapError.beside_fire(square) }
 }
 
 const small_letters = ascii_set_where(letter => letter is 'a'..='z')

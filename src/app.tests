@@ -1,11 +1,11 @@
-import ./solver
+import ./helpers { solution }
 
 fn App.said(self) -> Text {
   if @note is some(note) { note.text } else { "" }
 }
 
 fn App.solve(edit self) {
-  for action in solver.solve(@game.board) else panic("no solution") { _ = @play(action) }
+  for action in solution(@game.board) else panic("no solution") { _ = @play(action) }
 }
 
 test "the traveler says why a step is refused, until the next step" {

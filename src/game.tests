@@ -1,9 +1,9 @@
-import ./solver
+import ./helpers { solution }
 
 test "each move of a solution can be taken back, and walking isn't counted" {
   scene = each(Scene.all)
   var current = Game.new(scene), before_moves = List<Board>()
-  for action in solver.solve(current.board) else panic("no solution") {
+  for action in solution(current.board) else panic("no solution") {
     before = copy current.board
     current.play(action)
     if current.board.things != before.things { before_moves.push(before) }

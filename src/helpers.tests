@@ -1,6 +1,7 @@
 import random
 import ./board { Action, Board, Shift }
 import ./grid { Direction, Grid, Square }
+import ./solver
 import ./things { Thing }
 import ./words { Word }
 
@@ -18,6 +19,18 @@ pub fn picture(position: Board) -> Text {
 
   rows[position.traveler.row][position.traveler.column] = '@'
   rows.map(row => row.utf8_lossy()).join(" ")
+}
+
+// Returns the solver's plan, or none if there's no way, for a board that's small enough to search.
+pub fn solution(start: Board) -> List<Action>? {
+  match solver.solve(start).verdict {
+    :way(way) => {
+      if moves_to_win(start, way.plan) != way.moves { panic("the moves are miscounted") }
+      way.plan
+    }
+    :no_way => none
+    :cannot_tell => panic("the search gave up on {picture(start)}")
+  }
 }
 
 // Plays a plan, and returns how many moves it has. It has to end in a shelter.

@@ -74,7 +74,7 @@ pub fn find(current: Game) -> Hint {
   }
 
   position = current.board
-  plan = solver.solve(position) else return Hint { advice: :undo(moves_to_undo(current.history)) }
+  plan = plan_from(position) else return Hint { advice: :undo(moves_to_undo(current.history)) }
   var walk = List<(Square, Direction)>(), square = position.traveler
   for i, action in plan {
     invariant walk.size == i and every j, arrow in walk { plan[j] == :step(arrow.1) }
@@ -117,9 +117,17 @@ fn moves_to_undo(history: [Board]) -> Size {
     invariant solvable == 0 or can_be_won(history[solvable - 1])
 
     middle = (solvable + first_lost) / 2
-    if solver.solve(history[middle]) is none { first_lost = middle } else { solvable = middle + 1 }
+    if plan_from(history[middle]) is none { first_lost = middle } else { solvable = middle + 1 }
   }
 
   if solvable == 0 { panic("every scene can be solved from its start") }
   history.size - solvable + 1
+}
+
+fn plan_from(position: Board) -> List<Action>? {
+  match solver.solve(position).verdict {
+    :way(way) => way.plan
+    :no_way => none
+    :cannot_tell => panic("the seven scenes are small enough to search")
+  }
 }

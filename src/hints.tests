@@ -1,6 +1,6 @@
 import random
 import ./fire
-import ./helpers { every_action, moves_to_win }
+import ./helpers { every_action, moves_to_win, solution }
 import ./scenes { Scene }
 import ./things { Thing }
 import ./tiles
@@ -13,11 +13,11 @@ fn follow_hint(edit current: Game) {
     :shift(shift) => current.play(:shift(shift))
     :undo(count) => {
       for _ in 0..count {
-        expect solver.solve(current.board) is none
+        expect solution(current.board) is none
         expect current.undo()
       }
 
-      expect solver.solve(current.board) is not none
+      expect solution(current.board) is not none
     }
     :finish | :push(_, _) | :sail(_, _) => panic("that advice needs a step")
   }
@@ -114,7 +114,7 @@ fn offered_actions(position: Board) -> List<Action> {
   actions
 }
 
-fn moves_left(position: Board) -> Size? { moves_to_win(position, try solver.solve(position)) }
+fn moves_left(position: Board) -> Size? { moves_to_win(position, try solution(position)) }
 
 test "from every position of every scene, a hint leads one move nearer to shelter" {
   set_time_limit(120s)

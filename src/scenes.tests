@@ -1,10 +1,9 @@
-import ./helpers { moves_to_win }
-import ./solver
+import ./helpers { moves_to_win, solution }
 
 test "each scene can be solved in the moves that it shows, and no fewer" {
   set_time_limit(120s)
   scene = each(Scene.all)
-  plan = solver.solve(scene.start()) else panic("{scene.name} has no solution")
+  plan = solution(scene.start()) else panic("{scene.name} has no solution")
   expect moves_to_win(scene.start(), plan) == scene.fewest_moves
   expect plan.any(action => action is :shift(_))
 }

@@ -3,9 +3,9 @@
 import random
 import ./board { Board }
 import ./grid { Direction, Square }
+import ./helpers { solution }
 import ./players { Player, arrow_key, cells_of, left, right, screen_after, speech, up }
 import ./scenes { Scene }
-import ./solver
 import ./things { Thing }
 
 table direction_shown(cell: Char) -> Direction? {
@@ -104,11 +104,11 @@ fn presses_asked(said: Str) -> Int {
 fn take_back(edit player: Player, said: Str) {
   count = presses_asked(said)
   for _ in 0..count {
-    expect solver.solve(player.app.game.board) is none and player.app.game.moves() > 0
+    expect solution(player.app.game.board) is none and player.app.game.moves() > 0
     _ = player.press("u")
   }
 
-  expect solver.solve(player.app.game.board) is not none
+  expect solution(player.app.game.board) is not none
   expect said.starts_with("There's no way to shelter from here. Press u ")
   expect said.ends_with(" to take back {count.with_noun("move", "moves")}.")
 }
@@ -184,7 +184,7 @@ test "pressing u as the hint says gets out of a dead end that's two moves deep" 
   var player = Player {}
   said = speech(player.press("6{right}{up}{left}{right} kkk  h"))
   _ = player.press("u".repeat(presses_asked(said)))
-  expect solver.solve(player.app.game.board) is not none
+  expect solution(player.app.game.board) is not none
 }
 
 // Moves the K from PEAK to PLAN, or back.

@@ -1,20 +1,28 @@
 // Finds a way to shelter with the fewest moves, by a breadth-first search.
 //
 // Walking is free and can always be reversed, so the search treats all the squares that the
-// traveler can walk between as one position. It has no limit, so when it finds nothing, there's no
-// way.
+// traveler can walk between as one position. It says that there's no way only once it has tried
+// every position. If it reaches its limit before that, it can't tell.
 part proofs/solver
 
 import ./board { Action, Board, Shift, is_enclosure }
 import ./grid { Direction, Grid, Square }
 import ./rules { leads_to, wins }
 import ./things { Thing }
+import ./work
+
+// `plan` has every step and shift on the way to shelter, and `moves` of them are moves.
+pub data Way { plan: List<Action>, moves: Size }
+
+pub type Verdict = way(Way) | no_way | cannot_tell
+
+pub data Report { verdict: Verdict, work_done: Int }
 
 // How a position was reached: in the position at `parent`, walk to `from`, and do `action`.
 type Origin { parent: Size, from: Square, action: Action }
 
-// `squares` are those that the traveler can walk to, nearest first.
-type Position { board: Board, squares: List<Square>, origin: Origin? }
+// `squares` are those that the traveler can walk to, nearest first. It took `moves` to get here.
+type Position { board: Board, squares: List<Square>, origin: Origin?, moves: Size }
   claim is_enclosure(@board, @squares)
 
 type Search {
@@ -22,6 +30,7 @@ type Search {
   positions: List<Position> = [],
   // For each arrangement of the words, the squares from which the traveler has already seen it.
   seen: Map<List<Thing>, List<Bool>> = Map(),
+  work_done: Int = 0,
 }
   claim every i, position in @positions {
     is_origin(@start, @positions[..i], position.origin, position.board)
@@ -31,23 +40,29 @@ type Search {
     if is_marked(@seen, @start.grid, each) { is_among(@positions, each) }
   }
 
-// Returns every step and shift on the way, or none if there's no way.
-pub fn solve(start: Board) -> List<Action>? {
-  claim if result is some(plan) { wins(start, plan) }
-  claim (result is not none) == rules.can_be_won(start)
+pub fn solve(start: Board, work_limit: Int = work.limit) -> Report {
+  claim if result.verdict is :way(way) { wins(start, way.plan) }
+  claim if result.verdict is :no_way { not rules.can_be_won(start) }
 
-  var search = Search { start }, next = 0
+  // It never gives up early.
+  claim if result.verdict is :cannot_tell { result.work_done >= work_limit }
+
+  var search = Search { start }, next = 0, checked = 0
   search.add(start, none)
   while next < search.positions.size {
     // Nothing leads out of the positions that are done, except to others that have been found.
     invariant every i in 0..next { is_explored(search.positions, search.positions[i]) }
 
-    position = search.positions[next].board
-    squares = search.positions[next].squares
-    if squares.first_where(square => position.is_shelter(square)) is some(shelter) {
-      return search.actions_to(next, shelter)
+    // Looking for shelter is cheap, so it runs ahead, and a way that's been reached is never
+    // missed.
+    while checked < search.positions.size {
+      if search.way_to(checked) is some(way) { return search.report(:way(way)) }
+      checked += 1
     }
 
+    if search.work_done >= work_limit { return search.report(:cannot_tell) }
+    position = search.positions[next].board
+    squares = search.positions[next].squares
     spec before = search
     search.add_shifts(next, position, squares)
     search.add_pushes(next, position, squares)
@@ -57,7 +72,18 @@ pub fn solve(start: Board) -> List<Action>? {
   }
 
   prove every plan: List<Action> { not wins(start, plan) } by { cannot_win(search, start, plan) }
-  none
+  search.report(:no_way)
+}
+
+fn Search.report(self, take verdict: Verdict) -> Report {
+  Report { verdict, work_done: @work_done }
+}
+
+// Returns the way to shelter through this position, if the traveler can walk to one from it.
+fn Search.way_to(self, index: Size) -> Way? {
+  position = @positions[index]
+  shelter = try position.squares.first_where(square => position.board.is_shelter(square))
+  Way { plan: @actions_to(index, shelter), moves: position.moves }
 }
 
 fn Search.has_seen(self, things: [Thing], index: Size) -> Bool {
@@ -73,7 +99,9 @@ fn Search.add(edit self, take position: Board, origin: Origin?) {
   if @has_seen(position.things, grid.index_of(position.traveler)) { return }
   squares = position.walks().keys()
   mark(edit @seen.get_or_insert(position.things, List.filled(grid.area(), false)), grid, squares)
-  @positions.push(Position { board: position, squares, origin })
+  moves = if origin is some(last_move) { @positions[last_move.parent].moves + 1 } else { 0 }
+  @work_done += work.of_walking(position.things, squares.size)
+  @positions.push(Position { board: position, squares, origin, moves })
 }
 
 fn mark(edit marks: List<Bool>, grid: Grid, squares: [Square]) {
@@ -101,6 +129,7 @@ fn Search.add_pushes(edit self, parent: Size, position: Board, squares: [Square]
       invariant has_pushes(@positions, position, from, Direction.all[..j])
 
       if position.moved_by_step(from, direction) is none { continue }
+      @work_done += work.of_moving(position.things)
       pushed = walked_to(position, from).step(direction) catch _ { continue }
       @add(pushed, Origin { parent, from, action: :step(direction) })
     }
@@ -113,6 +142,7 @@ fn Search.add_shifts(edit self, parent: Size, position: Board, squares: [Square]
   claim @extends(old self)
   claim every shift: Shift { has_shift(@positions, position, squares, shift) }
 
+  @work_done += work.of_listing_shifts(position.things)
   for giver, thing in position.things {
     invariant every shift: Shift {
       if shift.giver < giver { has_shift(@positions, position, squares, shift) }
@@ -158,7 +188,9 @@ fn Search.add_shift(edit self, parent: Size, position: Board, squares: [Square],
       }
     }
 
+    @work_done += work.of_looking_up(position.things)
     if respelled is some(things) and @has_seen(things, position.grid.index_of(from)) { continue }
+    @work_done += work.of_moving(position.things)
     shifted = walked_to(position, from).shift(shift) catch refusal {
       if refusal.is_about_traveler() { continue }
       return  // Standing elsewhere wouldn't help.

@@ -1,10 +1,11 @@
 import random
-import ./helpers { every_action, moves_to_win, random_board }
+import ./helpers { every_action, moves_to_win, random_board, solution }
 import ./maps
+import ./samples { design, shut, yard }
 
 fn fewest_moves(map: Str) -> Size? {
   start = maps.read(map)
-  moves_to_win(start, try solve(start))
+  moves_to_win(start, try solution(start))
 }
 
 test fewest_moves {
@@ -47,11 +48,37 @@ test "the solver agrees with a plain search" {
   var rng = random.new(1), answers = Map<Size?, Int>()
   for _ in 0..3000 {
     start = random_board(edit rng, columns: 5, rows: 5)
-    answer = solve(start).map(plan => moves_to_win(start, plan))
+    answer = solution(start).map(plan => moves_to_win(start, plan))
     expect answer == plain_fewest_moves(start)
     answers.increment(answer)
   }
 
   // The boards have to include dead ends and solutions of several moves, or this would show little.
   expect answers.has(none) and answers.has(3)
+}
+
+test "a limit can make the solver give up, but never changes any other answer" {
+  var rng = random.new(2), gave_up = Set<Bool>()
+  for _ in 0..500 {
+    start = random_board(edit rng, columns: 5, rows: 5)
+    full = solve(start)
+    expect solve(start, full.work_done) == full
+
+    work_limit = rng.below(full.work_done)
+    limited = solve(start, work_limit)
+    expect limited == full or (limited.verdict is :cannot_tell and limited.work_done >= work_limit)
+    if limited != full { gave_up.add(full.verdict is :no_way) }
+  }
+
+  // It has to have given up both on boards that have a way and on boards that don't.
+  expect gave_up.size == 2
+}
+
+test "a roomy scene is given up soon after the limit" {
+  report = solve(design(shut).board, 20_000_000)
+  expect report.verdict is :cannot_tell and 20_000_000 <= report.work_done < 21_000_000
+}
+
+test "a way that needs no moves is found whatever the limit" {
+  expect solve(design(yard).board, 0).verdict is :way(Way { moves: 0, .. })
 }

@@ -1,6 +1,7 @@
 // The state of the interface, and what the player can do to it. It knows nothing about keys or the
 // screen.
 import ./board { Action, Board, Shift }
+import ./built_in
 import ./game { Game }
 import ./grid { Direction, Square }
 import ./hints { Hint }
@@ -25,20 +26,29 @@ pub type Help = unasked | nudged | showing(Hint)
 pub data Roll { thing: Size, direction: Direction, drawn_at: Square }
 
 pub type App {
+  pub readonly scenes: List<Scene>,
+  // The index of the scene that's open.
+  pub readonly current: Size = 0,
   pub readonly game: Game,
   pub readonly mode: Mode = :walking,
   pub readonly help: Help = :unasked,
   pub readonly roll: Roll? = none,
   pub is_guide_open: Bool = false,
-  // The fewest moves in which the player has solved each scene.
-  pub readonly best: Map<Scene, Size> = Map(),
+  // The fewest moves in which the player has solved each scene, by its index.
+  pub readonly best: Map<Size, Size> = Map(),
   // What the traveler has to say about the last action.
   pub readonly note: Note? = none,
 }
 
-pub fn App.new() -> App { App { game: Game.new(:brook) } }
+pub fn App.new(scenes: [Scene] = built_in.all_scenes) -> App {
+  require not scenes.is_empty()
 
-pub fn App.open(edit self, scene: Scene) { self = App { game: Game.new(scene), best: @best } }
+  App { scenes, game: Game.new(scenes[0]) }
+}
+
+pub fn App.open(edit self, index: Size) {
+  self = App { scenes: @scenes, current: index, game: Game.new(@scenes[index]), best: @best }
+}
 
 // Moves the traveler, the cursor or the lifted letter.
 pub fn App.go(edit self, direction: Direction) {
@@ -164,7 +174,7 @@ fn App.play(edit self, action: Action) -> Bool {
 
 fn App.record_win(edit self) {
   moves = @game.moves()
-  @best[@game.scene] = min(moves, @best.get(@game.scene) else moves)
+  @best[@current] = min(moves, @best.get(@current) else moves)
   @note = Note { text: narration.arrival(moves, @game.scene.fewest_moves), tone: :triumph }
 }
 

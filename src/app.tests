@@ -25,13 +25,13 @@ test "a win ends the scene, and the best one is kept" {
   app.go(each(Direction.all))
   expect app.game.board == won
 
-  app.open(:brook)
+  app.open(0)
   _ = app.play(:shift(app.game.board.shifts_of(12, 1)[0]))
   expect app.said() == "BOOK slides when it's pushed. CART rolls until something stops it."
   _ = app.play(:shift(app.game.board.shifts_of(5, 2)[0]))
   app.solve()
   expect app.said() == "Shelter at last, in 4 moves! It can be done in 2."
-  expect app.best == Map.of_pairs([(Scene.brook, 2)])
+  expect app.best == Map.of_pairs([(0, 2)])
 }
 
 test "undo says so if there's nothing to take back" {

@@ -10,13 +10,13 @@ pub type Game {
   pub readonly history: List<Board> = [],
 }
   // However the player moves and undoes, the letters are those that the scene began with.
-  claim has_same_letters(@board, @scene.start())
-  claim every earlier in @history { has_same_letters(earlier, @scene.start()) }
+  claim has_same_letters(@board, @scene.start)
+  claim every earlier in @history { has_same_letters(earlier, @scene.start) }
 
 pub fn Game.new(scene: Scene) -> Game {
-  claim result.scene == scene and result.board == scene.start() and result.history.is_empty()
+  claim result.scene == scene and result.board == scene.start and result.history.is_empty()
 
-  Game { scene, board: scene.start() }
+  Game { scene, board: scene.start }
 }
 
 pub fn Game.moves(self) -> Size { @history.size }

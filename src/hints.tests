@@ -1,4 +1,5 @@
 import random
+import ./built_in { BuiltIn }
 import ./fire
 import ./helpers { every_action, moves_to_win, solution }
 import ./scenes { Scene }
@@ -34,14 +35,14 @@ fn follow_hints(edit current: Game) {
 
 test "following the hints solves each scene at par" {
   set_time_limit(120s)
-  var current = Game.new(each(Scene.all))
+  var current = Game.new(each(BuiltIn.all).scene())
   follow_hints(edit current)
   expect current.moves() == current.scene.fewest_moves
 }
 
 test "the hints lead to shelter after any wandering" {
   set_time_limit(120s)
-  var current = Game.new(each(Scene.all)), rng = random.new(each(1, 2, 3))
+  var current = Game.new(each(BuiltIn.all).scene()), rng = random.new(each(1, 2, 3))
   for _ in 0..12 {
     actions = every_action(current.board).filter(action => action is :shift(_))
     allowed = actions.filter(
@@ -63,14 +64,14 @@ test "the hints lead to shelter after any wandering" {
 
 test "a dead end is reported, with the number of moves to take back" {
   // The NAIL is pushed to the edge, where it can never grow.
-  var current = Game.new(:desert)
+  var current = Game.new(BuiltIn.desert.scene())
   for _ in 0..4 { current.play(:step(:right)) }
   expect find(current).advice == :undo(1)
 }
 
 test "moves that were made after the mistake are counted too" {
   // The PLAN is pushed into a corner, and only then made a PLANK.
-  var current = Game.new(:castle)
+  var current = Game.new(BuiltIn.castle.scene())
   for direction in [Direction.right, :up, :left] { current.play(:step(direction)) }
   current.play(:step(:right))
   peak = current.board.things.find_where(thing => thing.word.text() == "PEAK") else panic("no PEAK")
@@ -118,7 +119,7 @@ fn moves_left(position: Board) -> Size? { moves_to_win(position, try solution(po
 
 test "from every position of every scene, a hint leads one move nearer to shelter" {
   set_time_limit(120s)
-  for start in every_position(each(Scene.all)) {
+  for start in every_position(each(BuiltIn.all).scene()) {
     before = moves_left(start.board) else continue
     hint = find(start)
     var current = copy start
@@ -134,7 +135,7 @@ test "from every position of every scene, a hint leads one move nearer to shelte
 
 test "in no scene can ground, a boat or a shelter be beside a fire" {
   set_time_limit(120s)
-  for current in every_position(each(Scene.all)) {
+  for current in every_position(each(BuiltIn.all).scene()) {
     things = current.board.things
     alight = fire.burning(things)
     for thing in things {

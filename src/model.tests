@@ -2,9 +2,9 @@
 // spellings. All that it shares with the game is the word list.
 import random
 import ./board { Action, Board }
+import ./built_in { BuiltIn }
 import ./helpers { every_action, random_board, solution }
 import ./landscape
-import ./scenes { Scene }
 import ./words { Kind, Word }
 
 data Piece { spelling: Text, x: Int, y: Int }
@@ -158,7 +158,7 @@ test "on crowded boards, the game allows just what the model does, with the same
 
 test "the game agrees with the model all along each scene's solution" {
   set_time_limit(120s)
-  var position = each(Scene.all).start()
+  var position = each(BuiltIn.all).scene().start
   for action in solution(position) else panic("no solution") {
     _ = compare_actions(position)
     position = position.play(action)

@@ -1,99 +1,36 @@
-// The scenes, in the order that they're played. The traveler tells each story.
-import ./board { Board }
-import ./maps
+// A scene that can be played. Only the solver's finding a way makes one.
+import ./board { Action, Board }
+import ./rules
+import ./solver
+import ./work
 
-pub table Scene | title: Str          | fewest_moves: Size {
-  brook         | "The Brook"         | 2
-  desert        | "Just Deserts"      | 3
-  ferry         | "The Ferry"         | 6
-  wildfire      | "Wildfire"          | 3
-  range         | "Moving Mountains"  | 8
-  castle        | "The Waiter's Moat" | 7
-  home          | "The Long Way Home" | 8
+pub type Scene {
+  pub readonly title: Text,
+  pub readonly story: Text,
+  pub readonly start: Board,
+  pub readonly fewest_moves: Size,
+  pub readonly solution: List<Action>,
+}
+  // Every scene can be solved.
+  claim rules.wins(@start, @solution)
+
+Scene is Equal
+
+pub table NoPar | verdict: Str {
+  no_way        | "no way"
+  cannot_tell   | "can't tell"
 }
 
-pub fn Scene.start(self) -> Board {
-  maps.read(map(self)) catch _ { panic("the map of {@name} has a mistake") }
-}
+pub fn Scene.new(title: Str, story: Str, start: Board, work_limit: Int = work.limit) -> Scene {
+  claim if succeeds {
+    result.title == title and result.story == story and result.start == start
+  }
 
-pub fn Scene.next(self) -> Scene? { Scene.all.get(Int(self) + 1) }
+  claim if fails NoPar.no_way { not rules.can_be_won(start) }
 
-pub table story(scene: Scene) -> Str {
-  :brook    => "I want to get HOME, but I can't swim, and that CAT won't budge. Press Space, and try taking the R out of the BROOK."
-  :desert   => "Someone has spelled this canyon wrong. I'd settle for a stable tonight, but a word needs an empty square on its right to grow."
-  :ferry    => "The INN is across the bay. If something here would float, I could push it in, climb aboard and sail."
-  :wildfire => "The FIRE has caught the whole hedgerow, and the gap is too hot to pass. I may only need to borrow a letter for a while."
-  :range    => "One mountain RANGE, one RIVER, and only one letter to spare."
-  :castle   => "I have a PLAN for reaching the CASTLE, though it wouldn't bear my weight yet. And why is there a WAITER in the moat?"
-  :home     => "Scalding STEAM, a POOL, a MOAT, and no shelter in sight. Well, they say that home is where the HORSE is."
-}
-
-table map(scene: Scene) -> Str {
-  :brook    => """
-    Birch......Elm
-    .Home......Yew
-    ..............
-    FenceCat.Cliff
-    Oak.....Willow
-    Elm.......Tree
-    HillBrookAspen
-    Yew.@.........
-    """
-  :desert   => """
-    Mesa.......Tor
-    Palm..TableTor
-    Butte.........
-    CragDessertTor
-    Rock....Cactus
-    .........Butte
-    Palm.@.Nail...
-    """
-  :ferry    => """
-    Birch......Inn
-    Elm...........
-    CliffLagoonOak
-    RiverOceanPond
-    Oak....Coat...
-    Elm.Bat..Cedar
-    Yew.......@...
-    """
-  :wildfire => """
-    Forest...Tent.
-    Birch.........
-    CliffPin.Aspen
-    Rock....Willow
-    Fire.......Elm
-    GorseHedge.Oak
-    ..............
-    Yew.@....Cedar
-    """
-  :range    => """
-    Cedar....Cabin
-    CragRiverCliff
-    ..............
-    ..Boat........
-    Yew...........
-    RockFirRange..
-    Elm.@...Forest
-    """
-  :castle   => """
-    ..Castle...Oak
-    WallStarPeak..
-    Elm......Tower
-    CragWaiterRock
-    LagoonRiverSea
-    Rock......Bat.
-    Yew.Plan..Tree
-    Birch..@...Elm
-    """
-  :home     => """
-    Birch.Horse...
-    FenceMoatTower
-    Oak...........
-    Elm.......Tree
-    RockPool.Cliff
-    ........Willow
-    ...SteamBall..
-    .@......Forest
-    """
+  match solver.solve(start, work_limit).verdict {
+    :way(way) => Scene { title, story, start, fewest_moves: way.moves, solution: way.plan }
+    :no_way => fail NoPar.no_way
+    :cannot_tell => fail NoPar.cannot_tell
+  }
 }

@@ -1,14 +1,9 @@
-import ./helpers { moves_to_win, solution }
+import ./helpers { moves_to_win }
+import ./samples { design, dry, ford, shut }
 
-test "each scene can be solved in the moves that it shows, and no fewer" {
-  set_time_limit(120s)
-  scene = each(Scene.all)
-  plan = solution(scene.start()) else panic("{scene.name} has no solution")
-  expect moves_to_win(scene.start(), plan) == scene.fewest_moves
-  expect plan.any(action => action is :shift(_))
-}
-
-test "the scenes run from the first to the last" {
-  expect Scene.brook.next() == :desert
-  expect Scene.home.next() is none
+test "a board is a scene only if it has a par" {
+  scene = Scene.new("The Ford", "", design(ford).board)
+  expect scene.fewest_moves == 3 and moves_to_win(scene.start, scene.solution) == 3
+  expect Scene.new("Dry", "", design(dry).board) fails :no_way
+  expect Scene.new("Shut", "", design(shut).board, work_limit: 10_000_000) fails :cannot_tell
 }

@@ -2,10 +2,10 @@
 // read to see whether things turned out as the hint said.
 import random
 import ./board { Board }
+import ./built_in { BuiltIn }
 import ./grid { Direction, Square }
 import ./helpers { solution }
 import ./players { Player, arrow_key, cells_of, left, right, screen_after, speech, up }
-import ./scenes { Scene }
 import ./things { Thing }
 
 table direction_shown(cell: Char) -> Direction? {
@@ -149,10 +149,10 @@ fn follow_hints(edit player: Player) -> List<Text> {
 test "in every scene, each hint on the screen comes true, and they win at par" {
   set_time_limit(120s)
   var player = Player {}, kinds = Set<Text>()
-  for scene in Scene.all {
-    _ = player.press("{Int(scene) + 1}")
+  for choice in BuiltIn.all {
+    _ = player.press("{Int(choice) + 1}")
     kinds.extend(follow_hints(edit player))
-    expect player.app.game.moves() == scene.fewest_moves
+    expect player.app.game.moves() == choice.scene().fewest_moves
   }
 
   // A kind of hint that never came up wouldn't have been checked.
@@ -162,7 +162,7 @@ test "in every scene, each hint on the screen comes true, and they win at par" {
 test "the hints on the screen come true after any wandering" {
   set_time_limit(120s)
   var player = Player {}, rng = random.new(each(1, 2, 3))
-  _ = player.press("{Int(each(Scene.all)) + 1}")
+  _ = player.press("{Int(each(BuiltIn.all)) + 1}")
   for _ in 0..3 {
     if player.app.game.board.is_won() { break }
     _ = follow_hint(edit player)

@@ -5,7 +5,6 @@ import ./app { App, Lifted, Note }
 import ./grid { Direction }
 import ./guide
 import ./landscape
-import ./scenes { Scene }
 import ./words { Family }
 
 // The screen is laid out for this size, and centered in a terminal that's larger.
@@ -83,12 +82,12 @@ fn heading(app: App) {
 }
 
 fn side_panel(app: App) {
-  for scene in Scene.all {
-    best = app.best.get(scene)
+  for index, scene in app.scenes {
+    best = app.best.get(index)
     mark = if best is none { " " } else if best == scene.fewest_moves { "★" } else { "✓" }
     ui.label(
-      "{Int(scene) + 1} {scene.title} {mark}",
-      style: if scene == app.game.scene { bold } else { dim },
+      "{index + 1} {scene.title} {mark}",
+      style: if index == app.current { bold } else { dim },
     )
   }
 
@@ -108,7 +107,7 @@ fn legend_line(family: Family) {
 }
 
 fn speech(app: App) {
-  note = app.note else Note { text: scenes.story(app.game.scene) }
+  note = app.note else Note { text: app.game.scene.story }
   ui.text(note.text, style: match note.tone {
     :plain => Style {}
     :refusal => Style { color: :red }
@@ -146,17 +145,17 @@ fn walking_keys(edit app: App) {
   if ui.is_pressed(:char('h')) { app.ask_for_hint() }
   if ui.is_pressed(:char('?')) { app.is_guide_open = true }
   if ui.is_pressed(:char('u')) { app.undo() }
-  if ui.is_pressed(:char('r')) { app.open(app.game.scene) }
-  for scene in Scene.all {
-    if ui.is_pressed(:char(Char(u8('1' + Int(scene))))) { app.open(scene) }
+  if ui.is_pressed(:char('r')) { app.open(app.current) }
+  for index in 0..app.scenes.size {
+    if ui.is_pressed(:char(Char(u8('1' + index)))) { app.open(index) }
   }
 
   if not app.game.board.is_won() {
     key_row([("Arrows", "walk and push"), ("Space", "move a letter"), ("h", "hint")])
     if is_confirmed() { app.confirm() }
-  } else if app.game.scene.next() is some(next) {
+  } else if app.scenes.get(app.current + 1) is some(next) {
     key_row([("Enter", "go on to {next.title}")])
-    if is_confirmed() { app.open(next) }
+    if is_confirmed() { app.open(app.current + 1) }
   } else {
     key_row([("The end.", "Can you earn a ★ in every scene?")])
   }
@@ -164,7 +163,7 @@ fn walking_keys(edit app: App) {
   key_row([
     ("u", "undo"),
     ("r", "restart"),
-    ("1-{Scene.all.size}", "scene"),
+    (if app.scenes.size == 1 { "1" } else { "1-{app.scenes.size}" }, "scene"),
     ("?", "rules and word list"),
     ("q", "quit"),
   ])

@@ -1,5 +1,6 @@
 import random
 import ./board
+import ./built_in { BuiltIn }
 import ./grid { Square }
 import ./players {
   Player, arrow_key, down, escape, left, letters_seen, right, screen_after, traveler_seen, up,
@@ -14,10 +15,10 @@ test "the first screen has the scene, its story and the keys" {
 }
 
 test "every scene fits the screen, with nothing cut off" {
-  scene = each(Scene.all)
-  (columns, rows) = landscape.size(scene.start().grid)
+  choice = each(BuiltIn.all)
+  (columns, rows) = landscape.size(choice.scene().start.grid)
   expect columns <= board_columns and rows <= board_rows
-  expect not screen_after("{Int(scene) + 1}").contains("…")
+  expect not screen_after("{Int(choice) + 1}").contains("…")
 }
 
 test "a push counts as a move, and can be undone or restarted" {
@@ -138,11 +139,11 @@ test "no keys lose a letter or the traveler, or break the screen" {
   set_time_limit(120s)
   keys = [up, down, left, right, up, " ", " ", " ", "hh", "hh   ", escape, "u", "?", "o", "s"]
   var player = Player {}, rng = random.new(each(1, 2))
-  _ = player.press("{Int(each(Scene.all)) + 1}")
+  _ = player.press("{Int(each(BuiltIn.all)) + 1}")
   for _ in 0..150 {
     screen = player.press(keys[rng.below(keys.size)])
     expect not screen.contains("…")
-    start = player.app.game.scene.start()
+    start = player.app.game.scene.start
     expect letters_on(player.app.game.board) == letters_on(start)
     if player.app.is_guide_open { continue }
     expect letters_seen(screen, start.grid) == letters_on(start)
@@ -163,11 +164,11 @@ fn Player.follow_hint(edit self) -> List<Text> {
 
 test "every letter can be seen once, all along each scene's solution" {
   set_time_limit(120s)
-  scene = each(Scene.all)
-  start = scene.start()
+  choice = each(BuiltIn.all)
+  start = choice.scene().start
   var player = Player {}
-  _ = player.press("{Int(scene) + 1}")
-  for _ in 0..=scene.fewest_moves {
+  _ = player.press("{Int(choice) + 1}")
+  for _ in 0..=choice.scene().fewest_moves {
     for screen in player.follow_hint() {
       expect letters_seen(screen, start.grid) == letters_on(start)
     }
@@ -217,7 +218,7 @@ test "a word that rolls is seen on its way" {
 test "a player who only does as the hints say earns a star in every scene" {
   set_time_limit(120s)
   var player = Player {}
-  for scene in Scene.all {
+  for scene in built_in.all_scenes {
     expect player.app.game.scene == scene
     while not player.app.game.board.is_won() {
       expect not player.press("hh").contains("…")

@@ -1,16 +1,23 @@
 // one-letter
 //
-// Runs the game on the terminal until the player quits.
+// Runs the game on the terminal until the player quits, or checks scene files.
 import cli
 import io
+import printf
 import screen_io { ScreenIo }
 import terminal
 import extra/term_ui as ui
 import ./app { App }
+import ./scene_files
 import ./view
 
 // One Letter Out of Place: a puzzle in which everything is made of its own name.
-data Options is cli.Cli {}
+data Options {
+  files: List<cli.File>,  // scene files
+  check: Bool,            // print each file's par, or why it has none
+} where not check or files.size > 0, "--check needs a file"
+
+Options is cli.Cli { files as "FILE" }
 
 // How long the program has to finish after a signal such as SIGTERM.
 const time_to_stop = 5s
@@ -31,8 +38,31 @@ fn run_on_screen(edit app: App) -> ui.Ending {
   ending
 }
 
-fn main() -> u8 {
-  _ = cli.read<Options>("one-letter") catch e { return cli.report(e) }
+pub fn main() -> u8 {
+  options = cli.read<Options>("one-letter") catch e { return cli.report(e) }
+  if options.check { check(options.files) } else { play() }
+}
+
+// A file's name may come from whoever shared it, so it isn't let loose on the terminal.
+fn line_about(file: cli.File, text: Str) -> Text {
+  "{printf.replace_control_chars(file.text())}: {text}"
+}
+
+fn check(files: [cli.File]) -> u8 {
+  var exit_code: u8 = 0
+  for file in files {
+    verdict = "par {scene_files.load_scene(file.path()).fewest_moves}" catch complaint {
+      exit_code = 1
+      complaint.text
+    }
+
+    Console.print(line_about(file, verdict))
+  }
+
+  exit_code
+}
+
+fn play() -> u8 {
   var app = App.new()
   ending = run_on_screen(edit app) catch e {
     return io.report(1, "one-letter: can't use the terminal: {e}")

@@ -8,7 +8,7 @@ import ./things { Thing }
 import ./words { Word }
 
 // For one verdict.
-pub const limit = 3_000_000_000
+pub const limit = 3_500_000_000
 
 // Finding and keeping the squares that the traveler can walk to.
 pub fn of_walking(things: [Thing], squares: Size) -> Int { 1000 + 8 * squares * (things.size + 20) }

@@ -1,0 +1,65 @@
+// These tests run the real main on a simulated machine, which has a disk.
+import server/scenarios { CommandResult, run_command }
+import ./main
+import ./samples
+
+// Runs a test's commands on a simulated machine that has the sample files.
+fn with_samples(commands: fn()) {
+  scenarios.run(
+    main.main,
+    autostart: false,
+    files: [
+      ("ford.txt", samples.ford),
+      ("yard.txt", samples.yard),
+      ("warm.txt", samples.warm),
+      ("dry.txt", samples.dry),
+      ("typo.txt", samples.typo),
+      ("shut.txt", samples.shut),
+      ("hot.txt", samples.hot),
+      ("folder/empty.txt", ""),
+    ],
+    commands,
+  )
+}
+
+test "--check prints each file's par" with scenarios {
+  with_samples(() => {
+    expect run_command("--check ford.txt yard.txt")
+      == CommandResult { stdout: "ford.txt: par 3\nyard.txt: par 0\n" }
+  })
+}
+
+test "--check says why a file has no par, and goes on to the next" with scenarios {
+  set_time_limit(120s)
+  with_samples(() => {
+    result = run_command("--check dry.txt shut.txt typo.txt hot.txt ford.txt")
+    expect result.exit_code == 1 and result.stderr == ""
+    expect result.stdout.lines() == [
+      "dry.txt: no way",
+      "shut.txt: can't tell",
+      "typo.txt: line 7: COLT isn't in the word list",
+      "hot.txt: line 4: the traveler is beside a fire",
+      "ford.txt: par 3",
+    ]
+  })
+}
+
+test "--check gives one line to a file that it can't read, whatever its name" with scenarios {
+  with_samples(() => {
+    result = run_command("--check 'a\nb.txt' folder folder/empty.txt")
+    expect result.exit_code == 1
+      and result.stdout.lines() == [
+        "a\u{fffd}b.txt: can't read it: no such file or folder",
+        "folder: can't read it: it's a folder",
+        "folder/empty.txt: the file is empty",
+      ]
+  })
+}
+
+test "--check takes any number of files but none" with scenarios {
+  with_samples(() => {
+    expect run_command("--check {"warm.txt ".repeat(8)}").stdout == "warm.txt: par 0\n".repeat(8)
+    refused = run_command("--check")
+    expect refused.exit_code == 2 and refused.stderr.contains("--check needs a file")
+  })
+}

@@ -214,35 +214,32 @@ fn Search.actions_to(self, last: Size, end: Square) -> List<Action> {
   proved require last < @positions.size and rules.is_sheltered(@positions[last].board.things, end)
   claim wins(@start, result)
 
-  var backward = List<Action>(), index = last, square = end
+  var plan = List<Action>(), index = last, square = end
   loop {
-    invariant index < @positions.size
-      and wins_from(@positions[index].board, square, backward.reversed())
+    invariant index < @positions.size and wins_from(@positions[index].board, square, plan)
 
     position = @positions[index]
-    walks = position.board.walks()
-    while walks[square] is some(direction) {
-      invariant wins_from(position.board, square, backward.reversed())
-
-      proof board.walking_is_legal(position.board, square.before_step(direction), direction, square)
-      proof wins_after(
-        position.board.with_traveler(square.before_step(direction)),
-        :step(direction),
-        position.board.with_traveler(square),
-        backward,
-      )
-      backward.push(:step(direction))
-      square = square.before_step(direction)
-    }
-
-    origin = position.origin else return backward.reversed()
-    proof wins_after(
-      @positions[origin.parent].board.with_traveler(origin.from),
-      origin.action,
-      position.board,
-      backward,
-    )
-    backward.push(origin.action)
+    plan = after_walk(position.board, square, plan)
+    origin = position.origin else return plan
+    plan.insert(0, origin.action)
     (index, square) = (origin.parent, origin.from)
   }
+}
+
+// Returns a plan that takes a shortest walk to `end`, and then goes on with `rest`.
+pub fn after_walk(position: Board, end: Square, rest: [Action]) -> List<Action> {
+  proved require wins_from(position, end, rest)
+  claim wins(position, result)
+
+  walks = position.walks()
+  var plan = copy rest, square = end
+  while walks[square] is some(direction) {
+    invariant wins_from(position, square, plan)
+
+    proof board.walking_is_legal(position, square.before_step(direction), direction, square)
+    plan.insert(0, :step(direction))
+    square = square.before_step(direction)
+  }
+
+  plan
 }

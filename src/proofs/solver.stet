@@ -8,15 +8,9 @@ spec fn is_origin(start: Board, earlier: [Position], origin: Origin?, position: 
     and leads_to(earlier[way.parent].board.with_traveler(way.from), way.action, position)
 }
 
-spec fn wins_from(position: Board, square: Square, plan: [Action]) -> Bool {
+pub spec fn wins_from(position: Board, square: Square, plan: [Action]) -> Bool {
   not rules.can_stand(position.grid, position.things, square)
     or wins(position.with_traveler(square), plan)
-}
-
-proof fn wins_after(before: Board, action: Action, after: Board, backward: [Action]) {
-  require leads_to(before, action, after) and wins(after, backward.reversed())
-
-  claim wins(before, (backward + [action]).reversed())
 }
 
 // Whether a position has these words, and the traveler's square is one of its squares.

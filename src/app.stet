@@ -4,10 +4,11 @@ import ./board { Action, Board, Shift }
 import ./built_in
 import ./game { Game }
 import ./grid { Direction, Square }
-import ./hints { Hint }
+import ./hints { Hint, Hinter }
 import ./narration
 import ./scenes { Scene }
 import ./tiles { Tile }
+import ./work
 
 pub type Tone = plain | refusal | hint | triumph
 pub data Note { text: Text, tone: Tone = :plain }
@@ -30,6 +31,7 @@ pub type App {
   // The index of the scene that's open.
   pub readonly current: Size = 0,
   pub readonly game: Game,
+  hinter: Hinter,
   pub readonly mode: Mode = :walking,
   pub readonly help: Help = :unasked,
   pub readonly roll: Roll? = none,
@@ -40,14 +42,16 @@ pub type App {
   pub readonly note: Note? = none,
 }
 
-pub fn App.new(scenes: [Scene] = built_in.all_scenes) -> App {
+pub fn App.new(scenes: [Scene] = built_in.all_scenes, work_limit: Int = work.limit) -> App {
   require not scenes.is_empty()
 
-  App { scenes, game: Game.new(scenes[0]) }
+  App { scenes, game: Game.new(scenes[0]), hinter: Hinter.new(scenes[0], work_limit) }
 }
 
 pub fn App.open(edit self, index: Size) {
-  self = App { scenes: @scenes, current: index, game: Game.new(@scenes[index]), best: @best }
+  scene = @scenes[index]
+  hinter = Hinter.new(scene, @hinter.work_limit)
+  self = App { scenes: @scenes, current: index, game: Game.new(scene), hinter, best: @best }
 }
 
 // Moves the traveler, the cursor or the lifted letter.
@@ -185,7 +189,13 @@ pub fn App.undo(edit self) {
 
 pub fn App.ask_for_hint(edit self) {
   if @game.board.is_won() { return }
-  hint = hints.find(@game)
+
+  // Walking doesn't change how far back to go, and finding that out again could take seconds.
+  hint = match @help {
+    :showing(shown) if shown.advice is :undo(_) => shown
+    else => @hinter.find(@game)
+  }
+
   if @help is :unasked and narration.nudge(@game.board, hint) is some(text) {
     (@note, @help) = (Note { text, tone: :hint }, :nudged)
   } else {

@@ -3,17 +3,34 @@ import ./board { Action, Board, Shift }
 import ./game { Game }
 import ./grid { Direction, Square }
 import ./rules { can_be_won, wins }
+import ./scenes { Scene }
 import ./solver
+import ./ways { Ways }
+import ./work
 
 pub type Advice =
   | finish                 // The walk ends in a shelter.
   | push(Size, Direction)  // a word's index, and where it's to go
   | sail(Size, Direction)
   | shift(Shift)
-  | undo(Size)  // There's no way on. This many moves back, there was.
+  | undo(Size)  // There's no way to show from here. This many moves back, there is.
+
+// What a hint to undo couldn't tell, because a search gave up.
+pub type Doubt =
+  | about_way    // There may be a way from here.
+  | about_count  // There's none, but taking back fewer moves might do.
 
 // `walk` comes first, and has each square that's left with the step that's taken from it.
-pub data Hint { walk: List<(Square, Direction)> = [], advice: Advice }
+pub data Hint { walk: List<(Square, Direction)> = [], advice: Advice, doubt: Doubt? = none }
+
+// Gives the hints for one attempt at a scene. `work_limit` is the most that one search may do.
+pub type Hinter { pub readonly work_limit: Int, ways: Ways }
+
+pub fn Hinter.new(scene: Scene, work_limit: Int = work.limit) -> Hinter {
+  var known = Ways.new()
+  known.remember(scene.start, scene.solution)
+  Hinter { work_limit, ways: known }
+}
 
 // Whether the hint's path begins under the traveler, and each arrow points at the next.
 spec fn is_joined_up(traveler: Square, walk: [(Square, Direction)]) -> Bool {
@@ -55,26 +72,63 @@ spec fn begins_with(position: Board, plan: [Action], hint: Hint) -> Bool {
     }
 }
 
-pub fn find(current: Game) -> Hint {
-  // If there's a way to shelter, the hint is the beginning of one.
-  claim if can_be_won(current.board) {
-    any plan: List<Action> {
-      wins(current.board, plan) and begins_with(current.board, plan, result)
-    }
+pub fn Hinter.find(edit self, current: Game) -> Hint {
+  // Unless it says to undo, the hint is the beginning of a way to shelter.
+  claim result.advice is :undo(_) or any plan: List<Action> {
+    wins(current.board, plan) and begins_with(current.board, plan, result)
   }
 
   claim is_joined_up(current.board.traveler, result.walk)
 
-  // If there's none, it says so, and taking back that many moves leads to a board that has one.
-  claim if not can_be_won(current.board) {
-    result.advice is :undo(count)
-      and 1 <= count <= current.history.size
-      and can_be_won(current.history[current.history.size - count])
-      and (count == 1 or not can_be_won(current.history[current.history.size - count + 1]))
+  // It says that there's no way only if there's none, and that it can't tell only if a search with
+  // the whole limit gives up.
+  claim if result.advice is :undo(_) {
+    if result.doubt == :about_way {
+      solver.solve(current.board, @work_limit).verdict is :cannot_tell
+    } else {
+      not can_be_won(current.board)
+    }
   }
 
+  // Taking back that many moves leads to a board whose way is known. One fewer wouldn't do, unless
+  // the hint has a doubt.
+  claim if result.advice is :undo(count) {
+    1 <= count <= current.history.size
+      and can_be_won(current.history[current.history.size - count])
+      and @ways.knows(current.history[current.history.size - count])
+      and (count == 1
+        or result.doubt is not none
+        or not can_be_won(current.history[current.history.size - count + 1]))
+  }
+
+  // A way that's known is always shown, and never forgotten.
+  claim if (old @ways).knows(current.board) { result.advice is not :undo(_) }
+  claim @ways.keeps(old @ways)
+
+  // If a way is known, a quick search may still find one that begins nearer to the traveler. It has
+  // to be quick, since a hint that's showing is found again at every step.
   position = current.board
-  plan = plan_from(position) else return Hint { advice: :undo(moves_to_undo(current.history)) }
+  limit = if @ways.knows(position) { work.for_second_look(@work_limit) } else { @work_limit }
+  report = solver.solve(position, limit)
+  if report.verdict is :way(way) { @ways.remember(position, way.plan) }
+  if @ways.recall(position) is some(plan) { return first_move(position, plan) }
+
+  (count, is_fewest) =
+    @moves_to_undo(current.history, work.for_hint(@work_limit) - report.work_done)
+  doubt: Doubt? = if report.verdict is :cannot_tell {
+    :about_way
+  } else if is_fewest {
+    none
+  } else {
+    :about_count
+  }
+
+  Hint { advice: :undo(count), doubt }
+}
+
+fn first_move(position: Board, plan: [Action]) -> Hint {
+  claim begins_with(position, plan, result) and is_joined_up(position.traveler, result.walk)
+
   var walk = List<(Square, Direction)>(), square = position.traveler
   for i, action in plan {
     invariant walk.size == i and every j, arrow in walk { plan[j] == :step(arrow.1) }
@@ -105,29 +159,34 @@ pub fn find(current: Game) -> Hint {
   Hint { walk, advice: :finish }
 }
 
-// Each board in the history leads to the next, so those that can be solved all come first. The
-// binary search is written out, since a proof can't see what `partition_point` learns from `solve`.
-fn moves_to_undo(history: [Board]) -> Size {
-  claim 1 <= result <= history.size and can_be_won(history[history.size - result])
-  claim result == 1 or not can_be_won(history[history.size - result + 1])
+// Returns how many moves back there's a way to show, and whether it's certain that no fewer would
+// do. Each board in the history leads to the next, so those that can be solved all come first, and
+// a binary search finds the last. Its searches share `work_limit`.
+fn Hinter.moves_to_undo(edit self, history: [Board], work_limit: Int) -> (Size, Bool) {
+  claim 1 <= result.0 <= history.size and @ways.knows(history[history.size - result.0])
+  claim can_be_won(history[history.size - result.0])
+  claim result.0 == 1 or not result.1 or not can_be_won(history[history.size - result.0 + 1])
+  claim @ways.keeps(old @ways) and @work_limit == old @work_limit
 
-  var solvable = 0, first_lost = history.size
-  while solvable < first_lost {
-    invariant 0 <= solvable <= first_lost <= history.size
-    invariant solvable == 0 or can_be_won(history[solvable - 1])
-
-    middle = (solvable + first_lost) / 2
-    if plan_from(history[middle]) is none { first_lost = middle } else { solvable = middle + 1 }
+  var known = history.find_last_where(earlier => @ways.recall(earlier) is not none)
+    else panic("every scene's way is known from its start")
+  var unknown = history.size, is_lost = true, work_left = work_limit
+  while known + 1 < unknown {
+    middle = (known + unknown) / 2
+    report = solver.solve(history[middle], work_left / halvings(unknown - known))
+    work_left -= report.work_done
+    if report.verdict is :way(way) {
+      @ways.remember(history[middle], way.plan)
+      known = middle
+    } else {
+      (unknown, is_lost) = (middle, report.verdict is :no_way)
+    }
   }
 
-  if solvable == 0 { panic("every scene can be solved from its start") }
-  history.size - solvable + 1
+  (history.size - known, is_lost)
 }
 
-fn plan_from(position: Board) -> List<Action>? {
-  match solver.solve(position).verdict {
-    :way(way) => way.plan
-    :no_way => none
-    :cannot_tell => panic("the seven scenes are small enough to search")
-  }
+// The most times that a gap of two or more has to be halved before it's one.
+fn halvings(gap: Int) -> Int {
+  if gap <= 2 { 1 } else { 1 + halvings(gap.ceil_div(2)) }
 }

@@ -1,14 +1,18 @@
 import random
 import ./built_in { BuiltIn }
 import ./fire
-import ./helpers { every_action, moves_to_win, solution }
-import ./scenes { Scene }
+import ./helpers { every_action, moves_to_win, random_board, solution }
 import ./things { Thing }
 import ./tiles
 
+fn first_hint(current: Game) -> Hint {
+  var hinter = Hinter.new(current.scene)
+  hinter.find(current)
+}
+
 // Does the first thing that a hint says, as a player would who asks again at every step.
-fn follow_hint(edit current: Game) {
-  hint = find(current)
+fn follow_hint(edit current: Game, edit hinter: Hinter) {
+  hint = hinter.find(current)
   if hint.walk.first() is some((_, direction)) { return current.play(:step(direction)) }
   match hint.advice {
     :shift(shift) => current.play(:shift(shift))
@@ -25,9 +29,10 @@ fn follow_hint(edit current: Game) {
 }
 
 fn follow_hints(edit current: Game) {
+  var hinter = Hinter.new(current.scene)
   for _ in 0..200 {
     if current.board.is_won() { return }
-    follow_hint(edit current)
+    follow_hint(edit current, edit hinter)
   }
 
   panic("the hints go around in circles")
@@ -66,7 +71,7 @@ test "a dead end is reported, with the number of moves to take back" {
   // The NAIL is pushed to the edge, where it can never grow.
   var current = Game.new(BuiltIn.desert.scene())
   for _ in 0..4 { current.play(:step(:right)) }
-  expect find(current).advice == :undo(1)
+  expect first_hint(current) == Hint { advice: :undo(1) }
 }
 
 test "moves that were made after the mistake are counted too" {
@@ -76,7 +81,7 @@ test "moves that were made after the mistake are counted too" {
   current.play(:step(:right))
   peak = current.board.things.find_where(thing => thing.word.text() == "PEAK") else panic("no PEAK")
   current.play(:shift(current.board.shifts_of(peak, 3)[0]))
-  expect find(current).advice == :undo(2)
+  expect first_hint(current) == Hint { advice: :undo(2) }
 }
 
 // Returns a game for each position that a player can get into and still play on from. Boards that
@@ -121,7 +126,7 @@ test "from every position of every scene, a hint leads one move nearer to shelte
   set_time_limit(120s)
   for start in every_position(each(BuiltIn.all).scene()) {
     before = moves_left(start.board) else continue
-    hint = find(start)
+    hint = first_hint(start)
     var current = copy start
     for (_, direction) in hint.walk { current.play(:step(direction)) }
     if hint.advice is :shift(shift) { current.play(:shift(shift)) }
@@ -144,4 +149,58 @@ test "in no scene can ground, a boat or a shelter be beside a fire" {
       }
     }
   }
+}
+
+test "no search of a built-in scene is cut short, even a second look" {
+  set_time_limit(120s)
+  for current in every_position(each(BuiltIn.all).scene()) {
+    // The margin is for the squares that aren't tried, from which the order of search differs.
+    expect solver.solve(current.board).work_done < work.for_second_look(work.limit) / 2
+  }
+}
+
+// Makes up to this many moves at random, and stays out of any shelter.
+fn wander(edit current: Game, edit rng: random.Rng, moves: Size) {
+  goal = current.moves() + moves
+  for _ in 0..40 * moves {
+    if current.moves() == goal { return }
+    actions = offered_actions(current.board)
+    var next = copy current
+    next.play(actions[rng.below(actions.size)]) catch _ { continue }
+    if not next.board.is_won() { current = next }
+  }
+}
+
+test "however small the limit, a hint to undo leads to one with a way, and that leads to shelter" {
+  set_time_limit(120s)
+  var rng = random.new(each(1, 2)), doubts = Set<Doubt?>()
+  for _ in 0..1500 {
+    scene = Scene.new("Test", "", random_board(edit rng, columns: 6, rows: 5), 3_000_000) catch _ {
+      continue
+    }
+
+    var current = Game.new(scene), hinter = Hinter.new(scene, rng.below(1 << rng.below(28)))
+    wander(edit current, edit rng, 4)
+    if rng.below(2) == 0 { _ = hinter.find(current) }
+    wander(edit current, edit rng, 4)
+
+    first = hinter.find(current)
+    if first.advice is :undo(count) {
+      doubts.add(first.doubt)
+      for _ in 0..count { expect current.undo() }
+    }
+
+    for steps in 0..=200 {
+      if current.board.is_won() { break }
+      if steps == 200 { panic("the hints go around in circles") }
+      hint = hinter.find(current)
+      match (hint.walk.first(), hint.advice) {
+        (some((_, direction)), _) => current.play(:step(direction))
+        (none, :shift(shift)) => current.play(:shift(shift))
+        else => panic("the way was lost")
+      }
+    }
+  }
+
+  expect doubts.has(none) and doubts.has(:about_way) and doubts.has(:about_count)
 }

@@ -1,6 +1,6 @@
 // What the traveler says about words, moves and refusals.
 import ./board { Board, Refusal, Shift }
-import ./hints { Hint }
+import ./hints { Doubt, Hint }
 import ./words { Kind, Word }
 
 // Completes a sentence that begins with a word.
@@ -93,10 +93,18 @@ pub fn advice(position: Board, hint: Hint) -> Text {
       first = if hint.walk.is_empty() { "" } else { "follow the arrows, and then " }
       "Hint: {first}move the {Char(letter)} from {giver.text()} to {receiver.text()}, to make {longer}."
     }
-    :undo(count) => {
-      times = if count == 1 { "" } else { " {count} times" }
-      moves = count.with_noun("move", "moves")
-      "There's no way to shelter from here. Press u{times} to take back {moves}."
-    }
+    :undo(count) => retreat(count, hint.doubt)
   }
+}
+
+fn retreat(count: Size, doubt: Doubt?) -> Text {
+  moves = count.with_noun("move", "moves")
+  if doubt == :about_way {
+    times = if count == 1 { "once" } else { "{count} times" }
+    return "I can't tell if I can reach shelter from here. Press u {times} to take back {moves}, and then I can show the way."
+  }
+
+  times = if count == 1 { "" } else { " {count} times" }
+  caveat = if doubt == :about_count { " I can't tell if fewer would do." } else { "" }
+  "There's no way to shelter from here. Press u{times} to take back {moves}.{caveat}"
 }

@@ -32,3 +32,9 @@ test described {
   "DESERT"  => "DESERT can be walked on."
   "HOME"    => "HOME gives me shelter."
 }
+
+test retreat {
+  1, none         => "There's no way to shelter from here. Press u to take back 1 move."
+  3, :about_count => "There's no way to shelter from here. Press u 3 times to take back 3 moves. I can't tell if fewer would do."
+  2, :about_way   => "I can't tell if I can reach shelter from here. Press u 2 times to take back 2 moves, and then I can show the way."
+}

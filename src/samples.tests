@@ -1,5 +1,6 @@
 // Scene files for tests.
 import ./designs { Design }
+import ./scenes { Scene }
 
 pub const ford = """
   The Ford
@@ -35,4 +36,9 @@ pub const hot = warm.replace("Oak.@Hut", "Oak@.Hut")
 
 pub fn design(file: Str) -> Design {
   designs.read(file) catch e { panic("{e.text()}") }
+}
+
+pub fn scene(file: Str) -> Scene {
+  found = design(file)
+  Scene.new(found.title, found.story, found.board) catch _ { panic("{found.title} has no par") }
 }

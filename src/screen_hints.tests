@@ -1,11 +1,13 @@
 // Plays by what a hint shows on the screen, and never looks at the hint's data. The board is only
 // read to see whether things turned out as the hint said.
 import random
+import ./app { App }
 import ./board { Board }
 import ./built_in { BuiltIn }
 import ./grid { Direction, Square }
 import ./helpers { solution }
-import ./players { Player, arrow_key, cells_of, left, right, screen_after, speech, up }
+import ./players { Player, arrow_key, cells_of, down, left, right, screen_after, speech, up }
+import ./samples
 import ./things { Thing }
 
 table direction_shown(cell: Char) -> Direction? {
@@ -217,4 +219,38 @@ test "the arrows are redrawn from wherever the traveler strays" {
   _ = player.press(" r  h{arrow_key(each(Direction.left, :right))}")
   screen = player.press("")
   push_or_sail(edit player, path_shown(screen, player.app.game.board.traveler), speech(screen))
+}
+
+// The limit is small, to keep these tests quick.
+fn player_of(file: Str, work_limit: Int) -> Player {
+  Player { app: App.new([samples.scene(file)], work_limit) }
+}
+
+test "a hint that gives up says that it can't tell, and how to get back to a way" {
+  // The BED is pushed across the only way in.
+  var player = player_of(samples.yard, 20_000_000)
+  said = speech(player.press("{left}h"))
+  expect said
+    == "I can't tell if I can reach shelter from here. Press u once to take back 1 move, and then I can show the way."
+  expect speech(player.press(right)) == said
+
+  _ = player.press("u")
+  expect follow_hints(edit player) == ["the"] and player.app.game.moves() == 0
+}
+
+test "a hint that gives up doesn't take back the moves that did no harm" {
+  // The BELL is pushed down, then the BED across the way in, and then the BELL to the left.
+  var player = player_of(samples.yard, 20_000_000)
+  _ = player.press("{down}{down}{up}{up}{left}{down}{right.repeat(3)}{down}{down}{left}")
+  expect player.app.game.moves() == 3
+  expect speech(player.press("h")).contains("Press u 2 times to take back 2 moves")
+  _ = player.press("uu")
+  expect follow_hints(edit player) == ["the"] and player.app.game.moves() == 1
+}
+
+test "the hints win at par from anywhere in the first position, even if every search gives up" {
+  var player = player_of(samples.ford, 0)
+  _ = player.press(each("", up, "{up}{up}{right.repeat(8)}{down}{down}"))
+  _ = follow_hints(edit player)
+  expect player.app.game.moves() == 3
 }

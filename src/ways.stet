@@ -30,6 +30,10 @@ fn position_of(current: Board) -> Position {
 
 pub fn Ways.knows(self, current: Board) -> Bool { @routes.has(position_of(current)) }
 
+pub spec fn Ways.keeps(self, earlier: Ways) -> Bool {
+  every position, _ in earlier.routes { @routes.has(position) }
+}
+
 // A newer way replaces an older one, or hints could send the traveler to and fro between the two.
 pub fn Ways.remember(edit self, start: Board, plan: [Action]) {
   proved require wins(start, plan)

@@ -10,6 +10,14 @@ import ./words { Word }
 // For one verdict.
 pub const limit = 3_500_000_000
 
+// A hint gets a little more, so that after one search gives up there's some left for earlier
+// boards.
+pub fn for_hint(search_limit: Int) -> Int { search_limit + search_limit / 8 }
+
+// For a search that's only to improve on a way that's known. That's too little to be felt, and
+// enough for any position in the built-in scenes.
+pub fn for_second_look(search_limit: Int) -> Int { search_limit / 100 }
+
 // Finding and keeping the squares that the traveler can walk to.
 pub fn of_walking(things: [Thing], squares: Size) -> Int { 1000 + 8 * squares * (things.size + 20) }
 

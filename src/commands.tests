@@ -1,5 +1,6 @@
 // These tests run the real main on a simulated machine, which has a disk.
-import server/scenarios { CommandResult, run_command }
+import extra/tui
+import server/scenarios { CommandResult, HostProcess, becomes_true, run_command, start_command }
 import ./main
 import ./samples
 
@@ -61,5 +62,42 @@ test "--check takes any number of files but none" with scenarios {
     expect run_command("--check {"warm.txt ".repeat(8)}").stdout == "warm.txt: par 0\n".repeat(8)
     refused = run_command("--check")
     expect refused.exit_code == 2 and refused.stderr.contains("--check needs a file")
+  })
+}
+
+fn screen_of(program: HostProcess) -> Text {
+  var pane = tui.Pane.new(80, 24, 0)
+  _ = pane.push(program.terminal_output().bytes)
+  pane.frame(0).text()
+}
+
+// Types the keys, and waits for the screen to show the text.
+fn press(program: HostProcess, keys: Str, expected: Str) {
+  program.type_text(keys)
+  expect becomes_true(1s, () => screen_of(program).contains(expected))
+}
+
+test "files are played in the order that they're given, up to seven" with scenarios {
+  with_samples(() => {
+    game = start_command("ford.txt {"warm.txt ".repeat(5)} yard.txt", has_terminal: true)
+    press(game, "", "I need something that floats.")
+    press(game, "7", "PLACE   The Yard")
+    game.type_text("q")
+    expect game.wait_for_exit(1s) == 0
+
+    refused = run_command("warm.txt ".repeat(8))
+    expect refused.exit_code == 2 and refused.stderr.contains("at most 7 files")
+  })
+}
+
+test "nothing is played if a file has no par" with scenarios {
+  with_samples(() => {
+    expect run_command("ford.txt dry.txt")
+      == CommandResult { exit_code: 1, stderr: "dry.txt: no way\n" }
+
+    game = start_command("typo.txt ford.txt dry.txt", has_terminal: true)
+    expect game.wait_for_exit(1s) == 1
+    expect game.terminal_output().lines()
+      == ["typo.txt: line 7: COLT isn't in the word list", "dry.txt: no way"]
   })
 }

@@ -9,13 +9,19 @@ import terminal
 import extra/term_ui as ui
 import ./app { App }
 import ./scene_files
+import ./scenes { Scene }
 import ./view
 
 // One Letter Out of Place: a puzzle in which everything is made of its own name.
 data Options {
-  files: List<cli.File>,  // scene files
+  files: List<cli.File>,  // scene files, to play in place of the game's own
   check: Bool,            // print each file's par, or why it has none
-} where not check or files.size > 0, "--check needs a file"
+}
+  where not check or files.size > 0, "--check needs a file",
+    check or files.size <= max_scenes, "it can play at most 7 files"
+
+// The list beside the board has room for this many.
+const max_scenes = 7
 
 Options is cli.Cli { files as "FILE" }
 
@@ -40,7 +46,7 @@ fn run_on_screen(edit app: App) -> ui.Ending {
 
 pub fn main() -> u8 {
   options = cli.read<Options>("one-letter") catch e { return cli.report(e) }
-  if options.check { check(options.files) } else { play() }
+  if options.check { check(options.files) } else { play(options.files) }
 }
 
 // A file's name may come from whoever shared it, so it isn't let loose on the terminal.
@@ -62,8 +68,17 @@ fn check(files: [cli.File]) -> u8 {
   exit_code
 }
 
-fn play() -> u8 {
-  var app = App.new()
+fn play(files: [cli.File]) -> u8 {
+  var loaded = List<Scene>()
+  for file in files {
+    loaded.push(scene_files.load_scene(file.path()) catch complaint {
+      io.print_error(line_about(file, complaint.text))
+      continue
+    })
+  }
+
+  if loaded.size < files.size { return 1 }
+  var app = if files.is_empty() { App.new() } else { App.new(loaded) }
   ending = run_on_screen(edit app) catch e {
     return io.report(1, "one-letter: can't use the terminal: {e}")
   }

@@ -12,6 +12,8 @@ const screen_columns = 80
 const screen_rows = 24
 const board_columns = 57
 const board_rows = 16
+const speech_columns = 78
+const speech_rows = 3
 
 const beat_time = 600ms
 const roll_time = 50ms  // for each square
@@ -53,7 +55,7 @@ fn scene_page(edit app: App) {
     ui.column(width: :fill, () => side_panel(app))
   })
 
-  ui.column(height: :fixed(3), padding: (1, 0), () => speech(app))
+  ui.column(height: :fixed(speech_rows), padding: (1, 0), () => speech(app))
 
   if pressed_arrow() is some(direction) { app.go(direction) }
   match app.mode {
@@ -108,12 +110,18 @@ fn legend_line(family: Family) {
 
 fn speech(app: App) {
   note = app.note else Note { text: app.game.scene.story }
-  ui.text(note.text, style: match note.tone {
+  ui.text(fitted(note.text), style: match note.tone {
     :plain => Style {}
     :refusal => Style { color: :red }
     :hint => Style { color: :cyan }
     :triumph => Style { color: :green, bold: true }
   })
+}
+
+// A story with very long words may not fit if it's broken between them, so it's broken anywhere.
+fn fitted(text: Str) -> Text {
+  if tui.wrap([Run { text }], speech_columns).size <= speech_rows { return text }
+  text.bytes.chunks(speech_columns).map(row => row.utf8_lossy()).join("\n")
 }
 
 // Lists keys and what they do, on one row.

@@ -3,8 +3,10 @@ import ./board
 import ./built_in { BuiltIn }
 import ./grid { Square }
 import ./players {
-  Player, arrow_key, down, escape, left, letters_seen, right, screen_after, traveler_seen, up,
+  Player, arrow_key, cells_of, down, escape, left, letters_seen, right, screen_after, traveler_seen,
+  up,
 }
+import ./samples
 import ./words { Word }
 
 test "the first screen has the scene, its story and the keys" {
@@ -233,4 +235,39 @@ test "a player who only does as the hints say earns a star in every scene" {
   }
 
   expect player.press("").contains("The end.")
+}
+
+test "scenes from files take the place of the game's own" {
+  var player = Player { app: App.new([samples.scene(samples.ford), samples.scene(samples.warm)]) }
+  first = player.press("")
+  expect first.contains("1 The Ford") and first.contains("2 Warm") and first.contains("1-2 scene")
+  expect not first.contains("The Brook") and player.press("3") == first
+  expect first.contains("I need something that floats.") and first.contains("Par 3")
+
+  won = player.press(" oo  {right}{right}{up.repeat(4)}")
+  expect won.contains("Shelter at last, in 3 moves!") and won.contains("The Ford ★")
+
+  warm = player.press("\r")
+  expect cells_of(warm, Square { column: 4, row: 0 }).0 == ['▏', 'S', '^']
+  expect cells_of(warm, Square { column: 5, row: 0 }).0 == [' ', 'A', ' ']
+  expect player.press(up).contains("too hot")
+  last = player.press(right)
+  expect last.contains("in 0 moves!") and last.contains("Warm ★") and last.contains("The end.")
+}
+
+test "a file that's given twice has a star for each time" {
+  warm = samples.scene(samples.warm)
+  var player = Player { app: App.new([warm, warm]) }
+  screen = player.press(right)
+  expect screen.contains("1 Warm ★") and screen.count("★") == 1
+}
+
+test "the longest title and story are shown whole, wherever the story's spaces are" {
+  word = "x".repeat(each(1, 9, 25, 39, 40, 77, 78, 79, 200))
+  story = "{word} ".repeat(100)[..199] + "!"
+  scene = samples.scene("Seventeen letters\n{story}\n@Hut")
+  var player = Player { app: App.new([scene]) }
+  screen = player.press("")
+  expect screen.lines()[19..22].join("").replace(" ", "") == story.replace(" ", "")
+  expect screen.contains("1 scene") and player.press(right).contains("1 Seventeen letters ★")
 }

@@ -1,6 +1,9 @@
 // A scene as its file has it: a title line, a story line and a map. It may have no way to shelter.
 import ./board { Board }
+import ./grid { Grid, Square }
 import ./maps { MapError }
+import ./things { Thing }
+import ./words { Word }
 
 const max_title_size = 17
 const max_story_size = 200
@@ -13,6 +16,65 @@ const first_map_line = 3
 pub type Design { pub readonly title: Text, pub readonly story: Text, pub readonly board: Board }
 
 Design is Equal
+
+pub fn Design.untitled() -> Design {
+  grid = Grid { columns: max_columns, rows: max_rows }
+  empty = Board.new(grid, [], Square { column: 0, row: max_rows - 1 }) catch _ {
+    panic("the traveler can stand anywhere on an empty board")
+  }
+
+  Design { title: "Untitled", story: "", board: empty }
+}
+
+pub fn Design.file_text(self) -> Text {
+  "{@title}\n{@story}\n{maps.draw_rows(@board).join("\n")}\n"
+}
+
+// Why a file couldn't hold an edit. A file has one thing on a square, so this is stricter than
+// play, in which a word or the traveler can stand on ground.
+pub type BadEdit =
+  | unlisted(Text)
+  | off_board(Word)
+  | overlap(Word, Word)
+  | on_traveler(Word)
+  | beside_fire
+
+// `spelling` is in capitals.
+pub fn Design.with_word(self, spelling: Str, start: Square) -> Design {
+  word = Word.find(spelling) else fail BadEdit.unlisted(spelling)
+  thing = Thing { word, start }
+  if not @board.grid.has(start) or not @board.grid.has(thing.last_square()) {
+    fail BadEdit.off_board(word)
+  }
+
+  if @board.things.first_where(each => each.overlaps(thing)) is some(other) {
+    fail BadEdit.overlap(word, other.word)
+  }
+
+  @with_board(@board.things + [thing], @board.traveler)
+}
+
+pub fn Design.without_word_at(self, square: Square) -> Design {
+  @with_board(@board.things.filter(thing => not thing.covers(square)), @board.traveler)
+}
+
+pub fn Design.with_traveler(self, square: Square) -> Design {
+  require @board.grid.has(square)
+
+  @with_board(@board.things, square)
+}
+
+// The words are kept in the order that a file gives them. The solver tries them in that order, so
+// any other could give the workshop a different verdict from the saved file.
+fn Design.with_board(self, things: [Thing], traveler: Square) -> Design {
+  if things.first_where(thing => thing.covers(traveler)) is some(thing) {
+    fail BadEdit.on_traveler(thing.word)
+  }
+
+  in_order = things.sorted_by(thing => (thing.start.row, thing.start.column))
+  edited = Board.new(@board.grid, in_order, traveler) catch _ { fail BadEdit.beside_fire }
+  Design { ..self, board: edited }
+}
 
 // What's wrong with a file.
 pub data Mistake { line: Int?, problem: Text }

@@ -45,4 +45,18 @@ pub fn read_rows(rows: [[u8]]) -> Board {
   Board.new(grid, things, square) catch _ { fail MapError.beside_fire(square) }
 }
 
+// Returns the rows of a board that has at most one thing on each square.
+pub fn draw_rows(position: Board) -> List<Text> {
+  var rows = List.filled(position.grid.rows, List.filled(position.grid.columns, u8('.')))
+  for thing in position.things {
+    for offset, letter in thing.word.letters() {
+      square = thing.square_at(offset)
+      rows[square.row][square.column] = if offset == 0 { letter } else { letter.lower_ascii() }
+    }
+  }
+
+  rows[position.traveler.row][position.traveler.column] = '@'
+  rows.map(row => row.utf8_lossy())
+}
+
 const small_letters = ascii_set_where(letter => letter is 'a'..='z')

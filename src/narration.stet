@@ -1,5 +1,6 @@
 // What the traveler says about words, moves and refusals.
 import ./board { Board, Refusal, Shift }
+import ./designs { BadEdit }
 import ./hints { Doubt, Hint }
 import ./words { Kind, Word }
 
@@ -42,6 +43,17 @@ fn clash(word: Word, other: Word) -> Text {
     "The {top.text()} wouldn't float on the {bottom.text()}."
   } else {
     "The {word.text()} and the {other.text()} can't share a square."
+  }
+}
+
+pub fn bad_edit(reason: BadEdit) -> Text {
+  match reason {
+    :unlisted(spelling) => "{spelling} isn't in the word list."
+    :off_board(word) => refusal(:off_board(word))
+    :overlap(word, other) => "The {word.text()} would overlap the {other.text()}."
+    :on_traveler(word) =>
+      "The traveler would overlap the {word.text()}, and has to start on an empty square."
+    :beside_fire => "The traveler can't start beside a fire."
   }
 }
 

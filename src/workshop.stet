@@ -1,0 +1,73 @@
+// The state of the workshop, and what the designer can do to it. It knows nothing about keys, the
+// screen or files.
+import ./app { Note }
+import ./designs { Design }
+import ./grid { Direction, Square }
+import ./narration
+import ./words { Word }
+
+pub type Workshop {
+  pub readonly design: Design,
+  // The design as it was just before each edit, oldest first.
+  history: List<Design> = [],
+  pub readonly cursor: Square = Square { column: 0, row: 0 },
+  // The capitals of a word that's been begun at the cursor.
+  pub readonly typed: Text? = none,
+  pub readonly note: Note? = none,
+}
+
+pub fn Workshop.new(design: Design) -> Workshop { Workshop { design } }
+
+pub fn Workshop.go(edit self, direction: Direction) {
+  next = @cursor.toward(direction)
+  if @design.board.grid.has(next) { (@cursor, @note) = (next, none) }
+}
+
+pub fn Workshop.begin_word(edit self) { (@typed, @note) = ("", none) }
+pub fn Workshop.give_up_word(edit self) { (@typed, @note) = (none, none) }
+
+pub fn Workshop.type_letter(edit self, capital: u8) {
+  edit typed = @typed else return
+  typed.push(capital)
+  @note = none
+}
+
+pub fn Workshop.erase_letter(edit self) {
+  edit typed = @typed else return
+  _ = typed.pop()
+  @note = none
+}
+
+// A word that's refused stays as it was typed, so that it can be mended or moved.
+pub fn Workshop.lay_word(edit self) {
+  typed = @typed else return
+  if typed.is_empty() { return @refuse("Type a word first.") }
+  @change_to(@design.with_word(typed, @cursor) catch e { return @refuse(narration.bad_edit(e)) })
+  @typed = none
+}
+
+pub fn Workshop.remove_word(edit self) {
+  edited = @design.without_word_at(@cursor) catch e { return @refuse(narration.bad_edit(e)) }
+  if edited == @design { @refuse("There's no word here to remove.") } else { @change_to(edited) }
+}
+
+pub fn Workshop.place_traveler(edit self) {
+  @change_to(@design.with_traveler(@cursor) catch e { return @refuse(narration.bad_edit(e)) })
+}
+
+fn Workshop.change_to(edit self, edited: Design) {
+  if edited != @design { @history.push(@design) }
+  (@design, @note) = (edited, none)
+}
+
+pub fn Workshop.undo(edit self) {
+  @design = @history.pop() else return @refuse("There's nothing to undo.")
+  @note = none
+}
+
+fn Workshop.refuse(edit self, text: Str) { @note = Note { text, tone: :refusal } }
+
+// Returns the listed words that begin this way, in alphabetical order.
+pub fn suggestions(typed: Str) -> List<Word> {
+  Word.all().filter(word => word.text().starts_with(typed))
+}

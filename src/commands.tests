@@ -101,3 +101,25 @@ test "nothing is played if a file has no par" with scenarios {
       == ["typo.txt: line 7: COLT isn't in the word list", "dry.txt: no way"]
   })
 }
+
+test "--edit opens a well-formed file whatever its verdict, or begins a new one" with scenarios {
+  with_samples(() => {
+    (file, title) = each(("dry.txt", "The Ford"), ("shut.txt", "The Yard"), ("new.txt", "Untitled"))
+    workshop = start_command("--edit {file}", has_terminal: true)
+    press(workshop, "", title)
+    workshop.type_text("q")
+    expect workshop.wait_for_exit(1s) == 0
+  })
+}
+
+test "--edit refuses a bad or unreadable file, and any other argument" with scenarios {
+  with_samples(() => {
+    expect run_command("--edit typo.txt")
+      == CommandResult { exit_code: 1, stderr: "typo.txt: line 7: COLT isn't in the word list\n" }
+    expect run_command("--edit folder")
+      == CommandResult { exit_code: 1, stderr: "folder: can't read it: it's a folder\n" }
+    for rest in ["warm.txt", "--check", "--check warm.txt", "--edit warm.txt"] {
+      expect run_command("--edit ford.txt {rest}").exit_code == 2
+    }
+  })
+}

@@ -44,6 +44,7 @@ const faint = Color.rgb(70, 98, 78)
 const marker = Color.rgb(176, 32, 200)
 const scorched = Color.rgb(84, 30, 22)
 const hot_style = Style { color: look(:flame).color, background: scorched }
+const marker_style = Style { color: white, background: marker, bold: true }
 const traveler_style = Style { color: white, background: :rgb(214, 40, 72), bold: true }
 
 pub fn size(grid: Grid) -> (Size, Size) {
@@ -88,8 +89,22 @@ fn mark_tile(edit frame: Frame, position: Board, tile: Tile) {
 
   // The traveler's parentheses move out to make room for the letter, as in ([E]).
   if square == position.traveler { put(edit frame, square, (-1, 0), "(   )", traveler_style) }
-  style = Style { color: white, background: marker, bold: true }
-  put(edit frame, square, (0, 0), "[{Char(tile.letter(position))}]", style)
+  put(edit frame, square, (0, 0), "[{Char(tile.letter(position))}]", marker_style)
+}
+
+// Puts brackets around whatever is on a square.
+pub fn mark_square(edit frame: Frame, position: Board, square: Square) {
+  (left, right) = if square == position.traveler { (-1, 3) } else { (0, 2) }
+  put(edit frame, square, (left, 0), "[", marker_style)
+  put(edit frame, square, (right, 0), "]", marker_style)
+}
+
+// Draws a word that's being typed, and the place for its next letter.
+pub fn mark_typing(edit frame: Frame, start: Square, typed: Str) {
+  for offset, letter in "{typed}_".bytes {
+    square = Square { ..start, column: start.column + offset }
+    put(edit frame, square, (0, 0), "[{Char(letter)}]", marker_style)
+  }
 }
 
 table arrow(direction: Direction) -> Str {
@@ -101,8 +116,7 @@ table arrow(direction: Direction) -> Str {
 
 // Draws an arrow in the lower row, where it hides no tile.
 pub fn mark_step(edit frame: Frame, square: Square, direction: Direction) {
-  style = Style { color: white, background: marker, bold: true }
-  put(edit frame, square, (2, 1), arrow(direction), style)
+  put(edit frame, square, (2, 1), arrow(direction), marker_style)
 }
 
 // Writes at a place inside a square, where (0, 0) is the top left of its tile.

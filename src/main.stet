@@ -1,6 +1,6 @@
 // one-letter
 //
-// Runs the game on the terminal until the player quits, or checks scene files.
+// Runs the game or the workshop on the terminal until the player quits, or checks scene files.
 import cli
 import io
 import printf
@@ -11,19 +11,23 @@ import ./app { App }
 import ./scene_files
 import ./scenes { Scene }
 import ./view
+import ./workshop { Workshop }
+import ./workshop_view
 
 // One Letter Out of Place: a puzzle in which everything is made of its own name.
 data Options {
   files: List<cli.File>,  // scene files, to play in place of the game's own
   check: Bool,            // print each file's par, or why it has none
+  workshop: cli.File?,    // design a scene in this file, which may be new
 }
   where not check or files.size > 0, "--check needs a file",
-    check or files.size <= max_scenes, "it can play at most 7 files"
+    check or files.size <= max_scenes, "it can play at most 7 files",
+    workshop is none or files.is_empty(), "--edit takes one file"
 
 // The list beside the board has room for this many.
 const max_scenes = 7
 
-Options is cli.Cli { files as "FILE" }
+Options is cli.Cli { files as "FILE", workshop as "--edit FILE" }
 
 // How long the program has to finish after a signal such as SIGTERM.
 const time_to_stop = 5s
@@ -31,21 +35,29 @@ const time_to_stop = 5s
 // Esc and a quick second key are two keys, since the game has no use for Alt.
 const screen_options = ui.Options { uses_mouse: false, uses_alt: false }
 
-// Takes over the terminal, runs the view until it ends, and then puts the terminal back.
-fn run_on_screen(edit app: App) -> ui.Ending {
+// Takes over the terminal, runs the view until it ends, and then puts the terminal back. Returns
+// the exit code.
+fn run_on_screen<S: Copy + Owned>(
+  take state: S,
+  show: concurrent fn(edit S, edit ui.ViewProvider),
+) -> u8 {
   (ending, received) = terminal.full_screen(time_to_stop, screen => with ScreenIo = screen.io() {
-    ui.run(edit app, screen_options, (edit draft, edit provider) => with ui.View = edit provider {
-      view.show(edit draft)
-    })
-  })
+    ui.run(edit state, screen_options, show)
+  }) catch e {
+    return io.report(1, "one-letter: can't use the terminal: {e}")
+  }
 
   // If a signal stopped the program, it exits by that signal once main has returned.
   if received is some(signal) { Signals.exit_with_signal(signal) }
-  ending
+  match ending {
+    :quit => 0
+    :interrupted => 130  // as a shell reports Ctrl-C
+  }
 }
 
 pub fn main() -> u8 {
-  options = cli.read<Options>("one-letter") catch e { return cli.report(e) }
+  options = cli.read<Options>("one-letter", reject_repeats: true) catch e { return cli.report(e) }
+  if options.workshop is some(file) { return open_workshop(file) }
   if options.check { check(options.files) } else { play(options.files) }
 }
 
@@ -78,13 +90,19 @@ fn play(files: [cli.File]) -> u8 {
   }
 
   if loaded.size < files.size { return 1 }
-  var app = if files.is_empty() { App.new() } else { App.new(loaded) }
-  ending = run_on_screen(edit app) catch e {
-    return io.report(1, "one-letter: can't use the terminal: {e}")
+  app = if files.is_empty() { App.new() } else { App.new(loaded) }
+  run_on_screen(app, (edit draft, edit provider) => with ui.View = edit provider {
+    view.show(edit draft)
+  })
+}
+
+fn open_workshop(file: cli.File) -> u8 {
+  design = scene_files.load_or_begin(file.path()) catch complaint {
+    io.print_error(line_about(file, complaint.text))
+    return 1
   }
 
-  match ending {
-    :quit => 0
-    :interrupted => 130  // as a shell reports Ctrl-C
-  }
+  run_on_screen(Workshop.new(design), (edit draft, edit provider) => with ui.View = edit provider {
+    workshop_view.show(edit draft)
+  })
 }

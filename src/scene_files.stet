@@ -1,23 +1,26 @@
 // Every use of the disk.
 import io
-import ./designs { Design, Mistake }
+import ./designs { Design }
 import ./scenes { Scene }
 
 // Why a file can't be used, in the words that follow its name.
 pub data Complaint { text: Text }
 
 pub fn load_scene(path: Path) -> Scene {
-  design = load(path)
+  design = parse(io.read(path) catch e { fail unreadable(e) })
   Scene.new(design.title, design.story, design.board) catch e { fail Complaint { text: e.verdict } }
 }
 
-fn load(path: Path) -> Design {
-  designs.read(io.read(path)) catch e {
-    fail Complaint {
-      text: match e {
-        io.Error(error) => "can't read it: {error.reason}"
-        Mistake(mistake) => mistake.text()
-      },
-    }
-  }
+// Only a missing file begins afresh, or saving could replace one that was merely unreadable.
+pub fn load_or_begin(path: Path) -> Design {
+  parse(io.read(path) catch e {
+    if e.reason is :missing { return Design.untitled() }
+    fail unreadable(e)
+  })
+}
+
+fn unreadable(e: io.Error) -> Complaint { Complaint { text: "can't read it: {e.reason}" } }
+
+fn parse(file: [u8]) -> Design {
+  designs.read(file) catch mistake { fail Complaint { text: mistake.text() } }
 }

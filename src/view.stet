@@ -11,7 +11,7 @@ import ./words { Family }
 const screen_columns = 80
 const screen_rows = 24
 const board_columns = 57
-const board_rows = 16
+pub const board_rows = 16
 const speech_columns = 78
 const speech_rows = 3
 
@@ -23,18 +23,20 @@ const bold = Style { bold: true }
 
 // This runs again after every key or timer, so it changes the state only inside a handler.
 pub fn show(edit app: App) {
+  centered(() => if app.is_guide_open { guide_page(edit app) } else { scene_page(edit app) })
+  if ui.is_pressed(:char('q')) { ui.quit() }
+}
+
+// Shows a page, if the terminal has room for it.
+pub fn centered(page: fn()) {
   ui.with_size((columns, rows) => {
     if columns < screen_columns or rows < screen_rows {
       ui.text("Make the terminal at least {screen_columns} by {screen_rows}, or press q to quit.")
     } else {
       margins = ((columns - screen_columns) / 2, (rows - screen_rows) / 2)
-      ui.column(height: :fill, padding: margins, () => {
-        if app.is_guide_open { guide_page(edit app) } else { scene_page(edit app) }
-      })
+      ui.column(height: :fill, padding: margins, page)
     }
   })
-
-  if ui.is_pressed(:char('q')) { ui.quit() }
 }
 
 fn guide_page(edit app: App) {
@@ -44,18 +46,12 @@ fn guide_page(edit app: App) {
 }
 
 fn scene_page(edit app: App) {
-  _ = ui.every("beat", beat_time)
-  beat = ui.elapsed().ms() / beat_time.ms()
   if app.roll is not none and ui.every("roll", roll_time) { app.roll_on() }
 
-  heading(app)
-  ui.label("")
-  ui.row(height: :fixed(board_rows + 1), gap: 2, () => {
-    ui.canvas(width: :fixed(board_columns), (edit frame) => draw_board(edit frame, app, beat))
-    ui.column(width: :fill, () => side_panel(app))
-  })
-
-  ui.column(height: :fixed(speech_rows), padding: (1, 0), () => speech(app))
+  scene = app.game.scene
+  heading(scene.title, "Moves {app.game.moves()}  Par {scene.fewest_moves}")
+  board_row((edit frame, beat) => draw_board(edit frame, app, beat), () => side_panel(app))
+  speech(app.note else Note { text: scene.story })
 
   if pressed_arrow() is some(direction) { app.go(direction) }
   match app.mode {
@@ -73,13 +69,24 @@ fn draw_board(edit frame: Frame, app: App, beat: Int) {
   }
 }
 
-fn heading(app: App) {
-  scene = app.game.scene
+pub fn heading(title: Str, status: Str) {
   ui.row(gap: 3, padding: (1, 0), () => {
     ui.label("ONE LETTER OUT OF PLACE", style: Style { color: :yellow, bold: true })
-    ui.label(scene.title, style: bold)
+    ui.label(title, style: bold)
     ui.spacer()
-    ui.label("Moves {app.game.moves()}  Par {scene.fewest_moves}")
+    ui.label(status)
+  })
+
+  ui.label("")
+}
+
+// Has a board on the left, which is drawn again on each beat, and a panel on the right.
+pub fn board_row(draw: fn(edit Frame, Int), panel: fn()) {
+  _ = ui.every("beat", beat_time)
+  beat = ui.elapsed().ms() / beat_time.ms()
+  ui.row(height: :fixed(board_rows + 1), gap: 2, () => {
+    ui.canvas(width: :fixed(board_columns), (edit frame) => draw(edit frame, beat))
+    ui.column(width: :fill, panel)
   })
 }
 
@@ -94,6 +101,10 @@ fn side_panel(app: App) {
   }
 
   ui.label("")
+  legend()
+}
+
+pub fn legend() {
   for family in Family.all {
     // Stone stands for all that blocks.
     if family.kind is not :blocks or family is :stone { legend_line(family) }
@@ -108,14 +119,15 @@ fn legend_line(family: Family) {
   ])
 }
 
-fn speech(app: App) {
-  note = app.note else Note { text: app.game.scene.story }
-  ui.text(fitted(note.text), style: match note.tone {
+pub fn speech(note: Note) {
+  style = match note.tone {
     :plain => Style {}
     :refusal => Style { color: :red }
     :hint => Style { color: :cyan }
     :triumph => Style { color: :green, bold: true }
-  })
+  }
+
+  ui.column(height: :fixed(speech_rows), padding: (1, 0), () => ui.text(fitted(note.text), style))
 }
 
 // A story with very long words may not fit if it's broken between them, so it's broken anywhere.
@@ -125,7 +137,7 @@ fn fitted(text: Str) -> Text {
 }
 
 // Lists keys and what they do, on one row.
-fn key_row(keys: [(Str, Str)]) {
+pub fn key_row(keys: [(Str, Str)]) {
   var runs = List<Run>()
   for (key, action) in keys {
     runs.push(Run { text: " {key}", style: bold })
@@ -142,8 +154,15 @@ table arrow(direction: Direction) -> Key {
   :right => :right
 }
 
-fn pressed_arrow() -> Direction? {
+pub fn pressed_arrow() -> Direction? {
   Direction.all.first_where(direction => ui.is_pressed(arrow(direction)))
+}
+
+// Returns a capital, whichever case was typed.
+pub fn pressed_letter() -> u8? {
+  "ABCDEFGHIJKLMNOPQRSTUVWXYZ".bytes.first_where(letter => {
+    ui.is_pressed(:char(Char(letter))) or ui.is_pressed(:char(Char(letter.lower_ascii())))
+  })
 }
 
 fn is_confirmed() -> Bool { ui.is_pressed(:char(' ')) or ui.is_pressed(:enter) }
@@ -180,12 +199,7 @@ fn walking_keys(edit app: App) {
 fn choosing_keys(edit app: App) {
   key_row([("Arrows", "choose a letter"), ("Space", "lift it")])
   key_row([("a-z", "jump to that letter"), ("Esc", "go back to walking")])
-  for letter in "ABCDEFGHIJKLMNOPQRSTUVWXYZ".bytes {
-    if ui.is_pressed(:char(Char(letter))) or ui.is_pressed(:char(Char(letter.lower_ascii()))) {
-      app.jump_to(letter)
-    }
-  }
-
+  if pressed_letter() is some(letter) { app.jump_to(letter) }
   if is_confirmed() { app.confirm() }
   if is_canceled() { app.cancel() }
 }

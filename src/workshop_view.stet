@@ -1,0 +1,78 @@
+// What the workshop shows, and what each of its keys does.
+import extra/term_ui as ui
+import extra/tui { Frame, Run, Style }
+import ./app { Note }
+import ./landscape
+import ./view { key_row }
+import ./workshop { Workshop }
+
+// This runs again after every key or timer, so it changes the state only inside a handler.
+pub fn show(edit shop: Workshop) {
+  view.centered(() => design_page(edit shop))
+  if ui.is_pressed(:char('q')) { ui.quit() }
+}
+
+fn design_page(edit shop: Workshop) {
+  view.heading(shop.design.title, "Workshop")
+  view.board_row(
+    (edit frame, beat) => draw_board(edit frame, shop, beat),
+    () => {
+      if shop.typed is some(typed) { suggestion_panel(typed) } else { view.legend() }
+    },
+  )
+
+  view.speech(shop.note else Note { text: shop.design.story })
+
+  if view.pressed_arrow() is some(direction) { shop.go(direction) }
+  if shop.typed is none { designing_keys(edit shop) } else { typing_keys(edit shop) }
+}
+
+fn draw_board(edit frame: Frame, shop: Workshop, beat: Int) {
+  var picture = landscape.draw(shop.design.board, [], beat)
+  if shop.typed is some(typed) {
+    landscape.mark_typing(edit picture, shop.cursor, typed)
+  } else {
+    landscape.mark_square(edit picture, shop.design.board, shop.cursor)
+  }
+
+  frame.put_frame(0, 0, picture)
+}
+
+// What's been typed is shown here too, since it may run off the board.
+fn suggestion_panel(typed: Str) {
+  ui.label("Word: {typed}_", style: Style { bold: true })
+  matches = workshop.suggestions(typed)
+  shown = matches.first_items(view.board_rows - 1)
+  for word in shown {
+    ui.styled_text([
+      Run { text: word.text(), style: Style { color: landscape.look(word.family()).color } },
+      Run { text: " {word.kind().name}" },
+    ])
+  }
+
+  if matches.is_empty() { ui.text("No listed word begins that way.") }
+  if matches.size > shown.size { ui.label("and {matches.size - shown.size} more") }
+}
+
+fn designing_keys(edit shop: Workshop) {
+  key_row([
+    ("Arrows", "move"),
+    ("Space", "begin a word"),
+    ("x", "remove a word"),
+    ("@", "put the traveler here"),
+  ])
+  key_row([("u", "undo"), ("q", "quit")])
+  if ui.is_pressed(:char(' ')) { shop.begin_word() }
+  if ui.is_pressed(:char('x')) { shop.remove_word() }
+  if ui.is_pressed(:char('@')) { shop.place_traveler() }
+  if ui.is_pressed(:char('u')) { shop.undo() }
+}
+
+fn typing_keys(edit shop: Workshop) {
+  key_row([("a-z", "type a word"), ("Backspace", "erase a letter"), ("Arrows", "move it")])
+  key_row([("Enter", "lay it"), ("Esc", "give up")])
+  if view.pressed_letter() is some(capital) { shop.type_letter(capital) }
+  if ui.is_pressed(:backspace) { shop.erase_letter() }
+  if ui.is_pressed(:enter) { shop.lay_word() }
+  if ui.is_pressed(:escape) { shop.give_up_word() }
+}

@@ -1,6 +1,8 @@
 // These tests run the real main on a simulated machine, which has a disk.
 import extra/tui
-import server/scenarios { CommandResult, HostProcess, becomes_true, run_command, start_command }
+import server/scenarios {
+  CommandResult, HostProcess, becomes_true, read_file, run_command, start_command,
+}
 import ./main
 import ./samples
 
@@ -121,5 +123,29 @@ test "--edit refuses a bad or unreadable file, and any other argument" with scen
     for rest in ["warm.txt", "--check", "--check warm.txt", "--edit warm.txt"] {
       expect run_command("--edit ford.txt {rest}").exit_code == 2
     }
+  })
+}
+
+test "a new scene is designed, saved and checked" with scenarios {
+  with_samples(() => {
+    workshop = start_command("--edit new.txt", has_terminal: true)
+    press(workshop, " hut\r", "[H]")
+    expect read_file("new.txt") is none
+    workshop.type_text("sq")
+    expect workshop.wait_for_exit(1s) == 0
+    expect read_file("new.txt")
+      == "Untitled\n\nHut...........\n{"..............\n".repeat(6)}@.............\n"
+    expect run_command("--check new.txt") == CommandResult { stdout: "new.txt: par 0\n" }
+  })
+}
+
+test "a scene can't be saved in a folder that's missing" with scenarios {
+  with_samples(() => {
+    workshop = start_command("--edit missing/new.txt", has_terminal: true)
+    press(workshop, " hut\rs", "I couldn't save: no such file or folder.")
+    expect screen_of(workshop).contains("[H]│ U │ T")
+    press(workshop, "q", "Quit without saving?")
+    workshop.type_text("y")
+    expect workshop.wait_for_exit(1s) == 0 and read_file("missing/new.txt") is none
   })
 }

@@ -97,12 +97,13 @@ fn play(files: [cli.File]) -> u8 {
 }
 
 fn open_workshop(file: cli.File) -> u8 {
-  design = scene_files.load_or_begin(file.path()) catch complaint {
+  path = file.path()
+  design = scene_files.load_or_begin(path) catch complaint {
     io.print_error(line_about(file, complaint.text))
     return 1
   }
 
   run_on_screen(Workshop.new(design), (edit draft, edit provider) => with ui.View = edit provider {
-    workshop_view.show(edit draft)
+    workshop_view.show(edit draft, path)
   })
 }

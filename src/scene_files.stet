@@ -19,6 +19,20 @@ pub fn load_or_begin(path: Path) -> Design {
   })
 }
 
+// The file is replaced whole or not at all.
+pub fn save(path: Path, design: Design) {
+  // What's written opens as exactly this design.
+  claim before io.save(target, file) { identical(target, path) and opens_as(file, design) }
+
+  file = design.file_text()
+  if not opens_as(file, design) { panic("a design is read back as it was written") }
+  io.save(path, file)
+}
+
+fn opens_as(file: [u8], design: Design) -> Bool {
+  (designs.read(file) == design) catch _ { false }
+}
+
 fn unreadable(e: io.Error) -> Complaint { Complaint { text: "can't read it: {e.reason}" } }
 
 fn parse(file: [u8]) -> Design {

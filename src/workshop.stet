@@ -8,15 +8,18 @@ import ./words { Word }
 
 pub type Workshop {
   pub readonly design: Design,
+  // The design as it was opened or last saved.
+  saved: Design,
   // The design as it was just before each edit, oldest first.
   history: List<Design> = [],
   pub readonly cursor: Square = Square { column: 0, row: 0 },
   // The capitals of a word that's been begun at the cursor.
   pub readonly typed: Text? = none,
   pub readonly note: Note? = none,
+  pub is_asking_to_quit: Bool = false,
 }
 
-pub fn Workshop.new(design: Design) -> Workshop { Workshop { design } }
+pub fn Workshop.new(design: Design) -> Workshop { Workshop { design, saved: design } }
 
 pub fn Workshop.go(edit self, direction: Direction) {
   next = @cursor.toward(direction)
@@ -65,7 +68,13 @@ pub fn Workshop.undo(edit self) {
   @note = none
 }
 
-fn Workshop.refuse(edit self, text: Str) { @note = Note { text, tone: :refusal } }
+pub fn Workshop.has_unsaved_work(self) -> Bool { @design != @saved }
+
+pub fn Workshop.mark_saved(edit self) {
+  (@saved, @note) = (@design, Note { text: "Saved.", tone: :triumph })
+}
+
+pub fn Workshop.refuse(edit self, text: Str) { @note = Note { text, tone: :refusal } }
 
 // Returns the listed words that begin this way, in alphabetical order.
 pub fn suggestions(typed: Str) -> List<Word> {

@@ -3,16 +3,30 @@ import extra/term_ui as ui
 import extra/tui { Frame, Run, Style }
 import ./app { Note }
 import ./landscape
+import ./scene_files
 import ./view { key_row }
 import ./workshop { Workshop }
 
 // This runs again after every key or timer, so it changes the state only inside a handler.
-pub fn show(edit shop: Workshop) {
-  view.centered(() => design_page(edit shop))
-  if ui.is_pressed(:char('q')) { ui.quit() }
+pub fn show(edit shop: Workshop, path: Path) {
+  view.centered(() => design_page(edit shop, path))
+  if ui.is_pressed(:char('q')) {
+    if shop.has_unsaved_work() { shop.is_asking_to_quit = true } else { ui.quit() }
+  }
+
+  if shop.is_asking_to_quit { quit_dialog(edit shop) }
 }
 
-fn design_page(edit shop: Workshop) {
+fn quit_dialog(edit shop: Workshop) {
+  ui.dialog("quit", "Quit without saving?", () => {
+    ui.text("The design has unsaved changes.")
+    key_row([("y", "quit and lose them"), ("n or Esc", "go back")])
+    if ui.is_pressed(:char('y')) { ui.quit() }
+    if ui.is_pressed(:char('n')) or ui.is_pressed(:escape) { shop.is_asking_to_quit = false }
+  })
+}
+
+fn design_page(edit shop: Workshop, path: Path) {
   view.heading(shop.design.title, "Workshop")
   view.board_row(
     (edit frame, beat) => draw_board(edit frame, shop, beat),
@@ -24,7 +38,7 @@ fn design_page(edit shop: Workshop) {
   view.speech(shop.note else Note { text: shop.design.story })
 
   if view.pressed_arrow() is some(direction) { shop.go(direction) }
-  if shop.typed is none { designing_keys(edit shop) } else { typing_keys(edit shop) }
+  if shop.typed is none { designing_keys(edit shop, path) } else { typing_keys(edit shop) }
 }
 
 fn draw_board(edit frame: Frame, shop: Workshop, beat: Int) {
@@ -54,18 +68,24 @@ fn suggestion_panel(typed: Str) {
   if matches.size > shown.size { ui.label("and {matches.size - shown.size} more") }
 }
 
-fn designing_keys(edit shop: Workshop) {
+fn designing_keys(edit shop: Workshop, path: Path) {
   key_row([
     ("Arrows", "move"),
     ("Space", "begin a word"),
     ("x", "remove a word"),
     ("@", "put the traveler here"),
   ])
-  key_row([("u", "undo"), ("q", "quit")])
+  key_row([("u", "undo"), ("s", "save"), ("q", "quit")])
   if ui.is_pressed(:char(' ')) { shop.begin_word() }
   if ui.is_pressed(:char('x')) { shop.remove_word() }
   if ui.is_pressed(:char('@')) { shop.place_traveler() }
   if ui.is_pressed(:char('u')) { shop.undo() }
+  if ui.is_pressed(:char('s')) { save(edit shop, path) }
+}
+
+fn save(edit shop: Workshop, path: Path) {
+  scene_files.save(path, shop.design) catch e { return shop.refuse("I couldn't save: {e.reason}.") }
+  shop.mark_saved()
 }
 
 fn typing_keys(edit shop: Workshop) {

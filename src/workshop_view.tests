@@ -1,7 +1,12 @@
+import io
+import random
+import system { FakeDisk }
 import ./designs { Design }
 import ./grid { Square }
 import ./players { cells_of, down, escape, left, right, speech, traveler_seen, up }
 import ./samples { design, ford, warm }
+
+with Fs, Disk, FileInfo, FileControl = FakeDisk.new()
 
 const enter = "\r"
 const backspace = "\x7f"
@@ -13,7 +18,9 @@ fn designer_of(file: Str) -> Designer { Designer { shop: Workshop.new(design(fil
 // Returns the text on the screen after these keys are typed.
 fn Designer.press(edit self, keys: Str) -> Text {
   @session.send_keys(keys, uses_alt: false)
-  @session.render((edit provider) => with ui.View = edit provider { show(edit @shop) }).text()
+  @session
+    .render((edit provider) => with ui.View = edit provider { show(edit @shop, "scene.txt") })
+    .text()
 }
 
 test "a word is typed with suggestions, and laid only once it's listed" {
@@ -85,4 +92,84 @@ test "the cursor can be seen on any square, and hides no letter, heat or travele
   expect screen.contains("[(I)]")
     or cells_of(screen, square).0
       == ['[', Char(["FIRESAND", "OAK^@HUT"][square.row][square.column]), ']']
+}
+
+test "q asks just while the design differs from the one that was opened or saved" {
+  (keys, asks) = each(
+    ("{right}{down} elm{escape}", false),
+    ("x", true),
+    ("xu", false),
+    ("xs", false),
+    ("xsu", true),
+    ("xs{down}xu", false),
+  )
+
+  var designer = designer_of(ford)
+  screen = designer.press("{keys}q")
+  expect screen.contains("Quit without saving?") == asks and designer.session.has_quit() != asks
+}
+
+test "while q is asking, only its answers do anything" {
+  var designer = designer_of(ford)
+  before = designer.press("x")
+  _ = designer.press("qqsu {enter}{down}")
+  expect designer.press(each("n", escape)) == before and Fs.files.is_empty()
+  expect not designer.session.has_quit()
+  _ = designer.press("qy")
+  expect designer.session.has_quit() and Fs.files.is_empty()
+}
+
+test "q asks even if the terminal has become too small for the workshop" {
+  var designer = designer_of(ford)
+  _ = designer.press("x")
+  designer.session.resize((40, 10))
+  expect designer.press("q").contains("Quit without saving?")
+}
+
+test "a save that fails says so, and keeps the design and the old file" {
+  io.save("scene.txt", ford)
+  if each(true, false) { Fs.free_bytes = 0 } else { Fs.denied = ["scene.txt"] }
+  var designer = designer_of(ford)
+  expect speech(designer.press("xs")).starts_with("I couldn't save: ")
+  expect designer.shop.design == design(ford.replace("Hut", "..."))
+  expect Fs.files.keys() == ["scene.txt"] and Fs.files["scene.txt"] == ford.bytes
+  expect designer.press("q").contains("Quit without saving?")
+}
+
+test "whenever the power fails during a save, the file is the old scene or the new one" {
+  io.save("scene.txt", ford)
+  Disk.power_loss_after = each(0..8)
+  var designer = designer_of(ford)
+  is_saved = speech(designer.press("xs")) == "Saved."
+  Disk.restart(each(0..10))
+  file = io.read_text("scene.txt")
+  expect file == ford.replace("Hut", "...") or (file == ford and not is_saved)
+}
+
+test "under any keys, only s writes the file, which then opens as the design" {
+  keys = [
+    up,
+    down,
+    left,
+    right,
+    right,
+    " elm{enter}{escape}",
+    " lamp{enter}{escape}",
+    "x",
+    "@",
+    "u",
+    "s",
+    "qn",
+  ]
+  var designer = designer_of(ford), rng = random.new(each(1, 2, 3))
+  for _ in 0..300 {
+    (key, before) = (keys[rng.below(keys.size)], copy Fs.files)
+    if key == "qn" and not designer.shop.has_unsaved_work() { continue }
+    expect not designer.press(key).contains("…")
+    if key == "s" {
+      expect scene_files.load_or_begin("scene.txt") == designer.shop.design
+    } else {
+      expect Fs.files == before
+    }
+  }
 }

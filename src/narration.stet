@@ -2,6 +2,7 @@
 import ./board { Board, Refusal, Shift }
 import ./designs { BadEdit }
 import ./hints { Doubt, Hint }
+import ./scenes { NoPar }
 import ./words { Kind, Word }
 
 // Completes a sentence that begins with a word.
@@ -55,6 +56,11 @@ pub fn bad_edit(reason: BadEdit) -> Text {
       "The traveler would overlap the {word.text()}, and has to start on an empty square."
     :beside_fire => "The traveler can't start beside a fire."
   }
+}
+
+pub table no_par(reason: NoPar) -> Str {
+  :no_way      => "There's no way to shelter in this scene."
+  :cannot_tell => "I can't tell if this scene can be solved. Try fewer loose words, or less room."
 }
 
 // Describes the word under the cursor, and what it would be without that letter.

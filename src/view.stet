@@ -23,7 +23,7 @@ const bold = Style { bold: true }
 
 // This runs again after every key or timer, so it changes the state only inside a handler.
 pub fn show(edit app: App) {
-  centered(() => if app.is_guide_open { guide_page(edit app) } else { scene_page(edit app) })
+  centered(() => game_page(edit app, is_trial: false))
   if ui.is_pressed(:char('q')) { ui.quit() }
 }
 
@@ -39,13 +39,18 @@ pub fn centered(page: fn()) {
   })
 }
 
+// A trial is a design that's being played from the workshop.
+pub fn game_page(edit app: App, is_trial: Bool) {
+  if app.is_guide_open { guide_page(edit app) } else { scene_page(edit app, is_trial) }
+}
+
 fn guide_page(edit app: App) {
   ui.panel("Rules and word list", height: :fill, () => guide.show())
   key_row([("Up and Down", "scroll"), ("Esc", "go back")])
   if is_canceled() or ui.is_pressed(:char('?')) { app.is_guide_open = false }
 }
 
-fn scene_page(edit app: App) {
+fn scene_page(edit app: App, is_trial: Bool) {
   if app.roll is not none and ui.every("roll", roll_time) { app.roll_on() }
 
   scene = app.game.scene
@@ -55,7 +60,7 @@ fn scene_page(edit app: App) {
 
   if pressed_arrow() is some(direction) { app.go(direction) }
   match app.mode {
-    :walking => walking_keys(edit app)
+    :walking => walking_keys(edit app, is_trial)
     :choosing(_) => choosing_keys(edit app)
     :placing(lifted) => placing_keys(edit app, lifted)
   }
@@ -168,7 +173,7 @@ pub fn pressed_letter() -> u8? {
 fn is_confirmed() -> Bool { ui.is_pressed(:char(' ')) or ui.is_pressed(:enter) }
 fn is_canceled() -> Bool { ui.is_pressed(:escape) or ui.is_pressed(:backspace) }
 
-fn walking_keys(edit app: App) {
+fn walking_keys(edit app: App, is_trial: Bool) {
   if ui.is_pressed(:char('h')) { app.ask_for_hint() }
   if ui.is_pressed(:char('?')) { app.is_guide_open = true }
   if ui.is_pressed(:char('u')) { app.undo() }
@@ -184,13 +189,14 @@ fn walking_keys(edit app: App) {
     key_row([("Enter", "go on to {next.title}")])
     if is_confirmed() { app.open(app.current + 1) }
   } else {
-    key_row([("The end.", "Can you earn a ★ in every scene?")])
+    key_row([("The end.", if is_trial { "" } else { "Can you earn a ★ in every scene?" })])
   }
 
+  numbers = if app.scenes.size == 1 { "1" } else { "1-{app.scenes.size}" }
   key_row([
     ("u", "undo"),
     ("r", "restart"),
-    (if app.scenes.size == 1 { "1" } else { "1-{app.scenes.size}" }, "scene"),
+    if is_trial { ("Esc", "back to the design") } else { (numbers, "scene") },
     ("?", "rules and word list"),
     ("q", "quit"),
   ])

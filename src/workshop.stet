@@ -1,9 +1,10 @@
 // The state of the workshop, and what the designer can do to it. It knows nothing about keys, the
 // screen or files.
-import ./app { Note }
+import ./app { App, Note }
 import ./designs { Design }
 import ./grid { Direction, Square }
 import ./narration
+import ./scenes { Scene }
 import ./words { Word }
 
 pub type Workshop {
@@ -16,6 +17,8 @@ pub type Workshop {
   // The capitals of a word that's been begun at the cursor.
   pub readonly typed: Text? = none,
   pub readonly note: Note? = none,
+  // The design being played. It has a board of its own, so the play can't touch the design.
+  pub trial: App? = none,
   pub is_asking_to_quit: Bool = false,
 }
 
@@ -66,6 +69,15 @@ fn Workshop.change_to(edit self, edited: Design) {
 pub fn Workshop.undo(edit self) {
   @design = @history.pop() else return @refuse("There's nothing to undo.")
   @note = none
+}
+
+// Gives the verdict, and begins a trial if there's a par.
+pub fn Workshop.try_out(edit self) {
+  scene = Scene.new(@design.title, @design.story, @design.board) catch reason {
+    return @refuse(narration.no_par(reason))
+  }
+
+  (@trial, @note) = (App.new([scene]), Note { text: "This scene is par {scene.fewest_moves}." })
 }
 
 pub fn Workshop.has_unsaved_work(self) -> Bool { @design != @saved }

@@ -9,7 +9,12 @@ import ./workshop { Workshop }
 
 // This runs again after every key or timer, so it changes the state only inside a handler.
 pub fn show(edit shop: Workshop, path: Path) {
-  view.centered(() => design_page(edit shop, path))
+  view.centered(() => if shop.trial is none {
+    design_page(edit shop, path)
+  } else {
+    trial_page(edit shop)
+  })
+
   if ui.is_pressed(:char('q')) {
     if shop.has_unsaved_work() { shop.is_asking_to_quit = true } else { ui.quit() }
   }
@@ -24,6 +29,14 @@ fn quit_dialog(edit shop: Workshop) {
     if ui.is_pressed(:char('y')) { ui.quit() }
     if ui.is_pressed(:char('n')) or ui.is_pressed(:escape) { shop.is_asking_to_quit = false }
   })
+}
+
+fn trial_page(edit shop: Workshop) {
+  edit trial = shop.trial else return
+  view.game_page(edit trial, is_trial: true)
+
+  // The guide and a letter's cursor have each had their chance to take Esc by now.
+  if ui.is_pressed(:escape) { shop.trial = none }
 }
 
 fn design_page(edit shop: Workshop, path: Path) {
@@ -75,11 +88,12 @@ fn designing_keys(edit shop: Workshop, path: Path) {
     ("x", "remove a word"),
     ("@", "put the traveler here"),
   ])
-  key_row([("u", "undo"), ("s", "save"), ("q", "quit")])
+  key_row([("u", "undo"), ("p", "check and play"), ("s", "save"), ("q", "quit")])
   if ui.is_pressed(:char(' ')) { shop.begin_word() }
   if ui.is_pressed(:char('x')) { shop.remove_word() }
   if ui.is_pressed(:char('@')) { shop.place_traveler() }
   if ui.is_pressed(:char('u')) { shop.undo() }
+  if ui.is_pressed(:char('p')) { shop.try_out() }
   if ui.is_pressed(:char('s')) { save(edit shop, path) }
 }
 

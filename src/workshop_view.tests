@@ -4,7 +4,7 @@ import system { FakeDisk }
 import ./designs { Design }
 import ./grid { Square }
 import ./players { cells_of, down, escape, left, right, speech, traveler_seen, up }
-import ./samples { design, ford, warm }
+import ./samples { design, dry, ford, shut, warm }
 
 with Fs, Disk, FileInfo, FileControl = FakeDisk.new()
 
@@ -172,4 +172,58 @@ test "under any keys, only s writes the file, which then opens as the design" {
       expect Fs.files == before
     }
   }
+}
+
+test "a scene with no way is mended, played, saved, and brought back by undo" {
+  var designer = designer_of(dry)
+  refused = designer.press("p")
+  expect speech(refused) == "There's no way to shelter in this scene."
+    and refused.contains("Workshop")
+
+  trial = designer.press("{down.repeat(4)}{right.repeat(3)}x coat{enter}p")
+  expect trial.contains("Moves 0  Par 3") and trial.contains("Esc back to the design")
+  expect designer.press(" oo  ").contains("B │ O │ A │ T")
+
+  back = designer.press(escape)
+  expect back.contains("B │ A │ T") and back.contains("[C]│ O │ A │ T")
+  expect speech(back) == "This scene is par 3." and Fs.files.is_empty()
+  _ = designer.press("s")
+  expect io.read_text("scene.txt") == ford
+
+  expect designer.press("uu").contains("[R]│ O │ C │ K")
+  expect designer.press("q").contains("Quit without saving?")
+}
+
+test "p stays in the workshop if it can't tell" {
+  set_time_limit(120s)
+  var designer = designer_of(shut)
+  expect speech(designer.press("p")).starts_with("I can't tell") and designer.shop.trial is none
+}
+
+test "in a trial, Esc first does what it does in the game" {
+  (keys, presses) =
+    each(("", 1), ("?", 2), (" ", 2), (" oo ", 3), (" oo  {right}{right}{up.repeat(4)}", 1))
+  var designer = designer_of(ford)
+  expect not designer.press("p{keys}").contains("…")
+  expect not designer.press(escape.repeat(presses - 1)).contains("Workshop")
+  expect designer.press(escape).contains("Workshop")
+}
+
+test "q asks about unsaved work during a trial too, and n goes on with the trial" {
+  var designer = designer_of(ford)
+  before = designer.press("{down}{down}@p{each("", "?", " oo ")}")
+  expect designer.press("q").contains("Quit without saving?") and not designer.session.has_quit()
+  expect designer.press(each("n", escape)) == before
+}
+
+test "no keys in a trial touch the design, its undo or its file" {
+  keys = [up, down, left, right, " ", " ", "hh", "hh   ", "u", "r", "1", "s", "x", "@", "p", enter]
+  var designer = designer_of(ford), rng = random.new(each(1, 2, 3))
+  _ = designer.press("{down}{down}@p")
+  edited = copy designer.shop.design
+  for _ in 0..150 { _ = designer.press(keys[rng.below(keys.size)]) }
+  expect designer.press(escape.repeat(3)).contains("Workshop")
+  expect designer.shop.design == edited and Fs.files.is_empty()
+  _ = designer.press("u")
+  expect designer.shop.design == design(ford)
 }

@@ -84,10 +84,9 @@ pub fn Mistake.text(self) -> Text {
 }
 
 pub fn read(file: [u8]) -> Design {
-  lines = file.split('\n').map(line => line.strip_suffix("\r") else line)
-  last = lines.find_last_where(line => not line.trim().is_empty())
-    else fail Mistake { line: none, problem: "the file is empty" }
-  [title, story, _, ..] = lines[..last + 1] else fail Mistake {
+  if file.trim().is_empty() { fail Mistake { line: none, problem: "the file is empty" } }
+  lines = lines_of(file)
+  [title, story, _, ..] = lines else fail Mistake {
     line: none,
     problem: "there's no map, which has to follow a title line and a story line",
   }
@@ -95,8 +94,20 @@ pub fn read(file: [u8]) -> Design {
   Design {
     title: read_prose(title, 1, "title", min_size: 1, max_size: max_title_size),
     story: read_prose(story, 2, "story", min_size: 0, max_size: max_story_size),
-    board: read_map(lines[2..last + 1]),
+    board: read_map(lines[2..]),
   }
+}
+
+// Leaves out trailing blank lines, and stops at one line too many, however large the file is.
+fn lines_of(file: [u8]) -> List<[u8]> {
+  last_mark = file.trim_end().size
+  var lines = List<[u8]>()
+  for line in file[..last_mark + file[last_mark..].find_or_end('\n')].split('\n') {
+    lines.push(line.strip_suffix("\r") else line)
+    if lines.size == first_map_line + max_rows { break }
+  }
+
+  lines
 }
 
 fn read_prose(text: [u8], line: Int, name: Str, min_size: Size, max_size: Size) -> Text {

@@ -1,7 +1,6 @@
 // The state of the interface, and what the player can do to it. It knows nothing about keys or the
 // screen.
 import ./board { Action, Board, Shift }
-import ./built_in
 import ./game { Game }
 import ./grid { Direction, Square }
 import ./hints { Hint, Hinter }
@@ -42,7 +41,7 @@ pub type App {
   pub readonly note: Note? = none,
 }
 
-pub fn App.new(scenes: [Scene] = built_in.all_scenes, work_limit: Int = work.limit) -> App {
+pub fn App.new(scenes: [Scene], work_limit: Int = work.limit) -> App {
   require not scenes.is_empty()
 
   App { scenes, game: Game.new(scenes[0]), hinter: Hinter.new(scenes[0], work_limit) }

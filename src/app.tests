@@ -1,3 +1,4 @@
+import ./built_in
 import ./helpers { solution }
 
 fn App.said(self) -> Text {
@@ -9,7 +10,7 @@ fn App.solve(edit self) {
 }
 
 test "the traveler says why a step is refused, until the next step" {
-  var app = App.new()
+  var app = App.new(built_in.all_scenes())
   app.go(:up)
   expect app.said() == "I can't swim in the BROOK."
   app.go(:right)
@@ -17,7 +18,7 @@ test "the traveler says why a step is refused, until the next step" {
 }
 
 test "a win ends the scene, and the best one is kept" {
-  var app = App.new()
+  var app = App.new(built_in.all_scenes())
   app.solve()
   expect app.said() == "Shelter at last, in 2 moves! It can't be done in fewer."
 
@@ -35,7 +36,7 @@ test "a win ends the scene, and the best one is kept" {
 }
 
 test "undo says so if there's nothing to take back" {
-  var app = App.new()
+  var app = App.new(built_in.all_scenes())
   app.undo()
   expect app.said() == "There's no move to take back."
 }

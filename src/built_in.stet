@@ -12,14 +12,12 @@ pub table BuiltIn | title: Str {
   home            | "The Long Way Home"
 }
 
-// They're solved as the program is built.
-pub const all_scenes: List<Scene> = BuiltIn.all.map(solved)
+// They're solved like any others, which takes a few milliseconds in all.
+pub fn all_scenes() -> List<Scene> { BuiltIn.all.map(each => each.scene()) }
 
-pub fn BuiltIn.scene(self) -> Scene { all_scenes[Int(self)] }
-
-fn solved(scene: BuiltIn) -> Scene {
-  start = maps.read(map(scene)) catch _ { panic("the map of {scene.name} has a mistake") }
-  Scene.new(scene.title, story(scene), start) catch _ { panic("{scene.name} has no par") }
+pub fn BuiltIn.scene(self) -> Scene {
+  start = maps.read(map(self)) catch _ { panic("the map of {@name} has a mistake") }
+  Scene.new(@title, story(self), start) catch _ { panic("{@name} has no par") }
 }
 
 table story(scene: BuiltIn) -> Str {

@@ -9,6 +9,6 @@ test "each scene can be solved in the moves that it shows, and no fewer" {
 }
 
 test "the scenes run from the first to the last, each with its par" {
-  expect all_scenes.map(scene => scene.title) == BuiltIn.all.map(scene => "{scene.title}")
-  expect all_scenes.map(scene => scene.fewest_moves) == [2, 3, 6, 3, 8, 7, 8]
+  expect all_scenes().map(scene => scene.title) == BuiltIn.all.map(scene => "{scene.title}")
+  expect all_scenes().map(scene => scene.fewest_moves) == [2, 3, 6, 3, 8, 7, 8]
 }

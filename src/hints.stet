@@ -95,10 +95,13 @@ pub fn Hinter.find(edit self, current: Game) -> Hint {
   claim if result.advice is :undo(count) {
     1 <= count <= current.history.size
       and can_be_won(current.history[current.history.size - count])
-      and @ways.knows(current.history[current.history.size - count])
       and (count == 1
         or result.doubt is not none
         or not can_be_won(current.history[current.history.size - count + 1]))
+  }
+
+  claim if result.advice is :undo(count) and 1 <= count <= current.history.size {
+    if @ways.knows(current.history[current.history.size - count]) returns is_known { is_known }
   }
 
   // A way that's known is always shown, and never forgotten.
@@ -163,8 +166,8 @@ fn first_move(position: Board, plan: [Action]) -> Hint {
 // do. Each board in the history leads to the next, so those that can be solved all come first, and
 // a binary search finds the last. Its searches share `work_limit`.
 fn Hinter.moves_to_undo(edit self, history: [Board], work_limit: Int) -> (Size, Bool) {
-  claim 1 <= result.0 <= history.size and @ways.knows(history[history.size - result.0])
-  claim can_be_won(history[history.size - result.0])
+  claim 1 <= result.0 <= history.size and can_be_won(history[history.size - result.0])
+  claim @ways.knows(history[history.size - result.0])
   claim result.0 == 1 or not result.1 or not can_be_won(history[history.size - result.0 + 1])
   claim @ways.keeps(old @ways) and @work_limit == old @work_limit
 
@@ -172,6 +175,10 @@ fn Hinter.moves_to_undo(edit self, history: [Board], work_limit: Int) -> (Size, 
     else panic("every scene's way is known from its start")
   var unknown = history.size, is_lost = true, work_left = work_limit
   while known + 1 < unknown {
+    invariant known < unknown <= history.size and @ways.keeps(old @ways)
+    invariant @ways.knows(history[known]) and can_be_won(history[known])
+    invariant unknown == history.size or not is_lost or not can_be_won(history[unknown])
+
     middle = (known + unknown) / 2
     report = solver.solve(history[middle], work_left / halvings(unknown - known))
     work_left -= report.work_done

@@ -8,6 +8,7 @@ import screen_io { ScreenIo }
 import terminal
 import extra/term_ui as ui
 import ./app { App }
+import ./built_in
 import ./scene_files
 import ./scenes { Scene }
 import ./view
@@ -90,7 +91,7 @@ fn play(files: [cli.File]) -> u8 {
   }
 
   if loaded.size < files.size { return 1 }
-  app = if files.is_empty() { App.new() } else { App.new(loaded) }
+  app = App.new(if files.is_empty() { built_in.all_scenes() } else { loaded })
   run_on_screen(app, (edit draft, edit provider) => with ui.View = edit provider {
     view.show(edit draft)
   })

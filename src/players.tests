@@ -2,6 +2,7 @@
 // terminal.
 import extra/term_ui as ui
 import ./app { App }
+import ./built_in
 import ./grid { Direction, Grid, Square }
 import ./view
 
@@ -18,7 +19,9 @@ pub table arrow_key(direction: Direction) -> Str {
   :right => right
 }
 
-pub data Player { app: App = App.new(), session: ui.Session = ui.Session.new((80, 24)) }
+pub data Player { app: App, session: ui.Session = ui.Session.new((80, 24)) }
+
+pub fn Player.new() -> Player { Player { app: App.new(built_in.all_scenes()) } }
 
 // Returns the text on the screen after these keys are typed.
 pub fn Player.press(edit self, keys: Str) -> Text {
@@ -27,7 +30,7 @@ pub fn Player.press(edit self, keys: Str) -> Text {
 }
 
 pub fn screen_after(keys: Str) -> Text {
-  var player = Player {}
+  var player = Player.new()
   player.press(keys)
 }
 

@@ -150,7 +150,7 @@ fn follow_hints(edit player: Player) -> List<Text> {
 
 test "in every scene, each hint on the screen comes true, and they win at par" {
   set_time_limit(120s)
-  var player = Player {}, kinds = Set<Text>()
+  var player = Player.new(), kinds = Set<Text>()
   for choice in BuiltIn.all {
     _ = player.press("{Int(choice) + 1}")
     kinds.extend(follow_hints(edit player))
@@ -163,7 +163,7 @@ test "in every scene, each hint on the screen comes true, and they win at par" {
 
 test "the hints on the screen come true after any wandering" {
   set_time_limit(120s)
-  var player = Player {}, rng = random.new(each(1, 2, 3))
+  var player = Player.new(), rng = random.new(each(1, 2, 3))
   _ = player.press("{Int(each(BuiltIn.all)) + 1}")
   for _ in 0..3 {
     if player.app.game.board.is_won() { break }
@@ -176,14 +176,14 @@ test "the hints on the screen come true after any wandering" {
 
 test "a dead end on the screen gives the right number of moves to take back" {
   // The PLAN is pushed into a corner, and only then made a PLANK.
-  var player = Player {}
+  var player = Player.new()
   _ = player.press("6{right}{up}{left}{right} kkk  ")
   expect player.app.game.moves() == 2
   expect follow_hint(edit player) == "no" and player.app.game.moves() == 0
 }
 
 test "pressing u as the hint says gets out of a dead end that's two moves deep" {
-  var player = Player {}
+  var player = Player.new()
   said = speech(player.press("6{right}{up}{left}{right} kkk  h"))
   _ = player.press("u".repeat(presses_asked(said)))
   expect solution(player.app.game.board) is not none
@@ -198,7 +198,7 @@ fn trade_the_k(edit player: Player) {
 
 test "the hint gets a player out of a dead end, however long they played before it and in it" {
   (before, after) = (each(0, 2), each(0, 1, 2, 3, 11))
-  var player = Player {}
+  var player = Player.new()
   _ = player.press("6")
   for _ in 0..before { trade_the_k(edit player) }
 
@@ -215,7 +215,7 @@ test "a nudge doesn't give the move away" {
 }
 
 test "the arrows are redrawn from wherever the traveler strays" {
-  var player = Player {}
+  var player = Player.new()
   _ = player.press(" r  h{arrow_key(each(Direction.left, :right))}")
   screen = player.press("")
   push_or_sail(edit player, path_shown(screen, player.app.game.board.traveler), speech(screen))

@@ -53,9 +53,14 @@ pub fn solve(start: Board, work_limit: Int = work.limit) -> Report {
     // Nothing leads out of the positions that are done, except to others that have been found.
     invariant every i in 0..next { is_explored(search.positions, search.positions[i]) }
 
+    invariant checked <= search.positions.size
+    invariant every i in 0..checked { has_no_shelter(search.positions[i]) }
+
     // Looking for shelter is cheap, so it runs ahead, and a way that's been reached is never
     // missed.
     while checked < search.positions.size {
+      invariant every i in 0..checked { has_no_shelter(search.positions[i]) }
+
       if search.way_to(checked) is some(way) { return search.report(:way(way)) }
       checked += 1
     }
@@ -81,6 +86,9 @@ fn Search.report(self, take verdict: Verdict) -> Report {
 
 // Returns the way to shelter through this position, if the traveler can walk to one from it.
 fn Search.way_to(self, index: Size) -> Way? {
+  proved require index < @positions.size
+  claim if result is some(way) { wins(@start, way.plan) } else { has_no_shelter(@positions[index]) }
+
   position = @positions[index]
   shelter = try position.squares.first_where(square => position.board.is_shelter(square))
   Way { plan: @actions_to(index, shelter), moves: position.moves }

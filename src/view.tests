@@ -31,13 +31,13 @@ test "a push counts as a move, and can be undone or restarted" {
 }
 
 test "a screen of any size can be drawn, and q quits it" (columns: u8, rows: u8) {
-  var player = Player { session: ui.Session.new((Int(columns), Int(rows))) }
+  var player = Player { ..Player.new(), session: ui.Session.new((Int(columns), Int(rows))) }
   _ = player.press("q")
   expect player.session.has_quit()
 }
 
 test "a letter is chosen, lifted, previewed and put down" {
-  var player = Player {}
+  var player = Player.new()
   expect player.press(" {right}").contains("Without this R, it's BOOK.")
 
   preview = player.press(" ")
@@ -49,7 +49,7 @@ test "a letter is chosen, lifted, previewed and put down" {
 }
 
 test "the first scene is played to its end, and Enter opens the next" {
-  var player = Player {}
+  var player = Player.new()
   _ = player.press(" r  {right.repeat(4)}{up}{up}{left}{up.repeat(3)}")
   won = player.press("{left.repeat(3)}{up}")
   expect won.contains("Shelter at last, in 2 moves!") and won.contains("The Brook ★")
@@ -59,7 +59,7 @@ test "the first scene is played to its end, and Enter opens the next" {
 test "a win over par earns a tick, and only one at par earns a star" {
   shift = " r  "
   to_home = "{right.repeat(4)}{up}{up}{left}{up.repeat(3)}{left.repeat(3)}{up}"
-  var player = Player {}
+  var player = Player.new()
   expect not player.press("").contains("✓")
 
   // The R goes to the CAT, back to the BOOK, and to the CAT again.
@@ -75,7 +75,7 @@ test "a win over par earns a tick, and only one at par earns a star" {
 }
 
 test "a win that's one move over par earns no star" {
-  var player = Player {}
+  var player = Player.new()
 
   // The NAIL is pushed one square for nothing.
   _ = player.press("2{right}{right}")
@@ -85,7 +85,7 @@ test "a win that's one move over par earns no star" {
 }
 
 test "Esc puts a lifted letter back" {
-  var player = Player {}
+  var player = Player.new()
   _ = player.press(" r ")
   expect player.press(escape) == screen_after(" r")
   expect player.press(escape) == screen_after("")
@@ -103,7 +103,7 @@ test "the traveler says why a letter can't be moved" {
 }
 
 test "a hint is first a nudge, then the answer, which Space carries out" {
-  var player = Player {}
+  var player = Player.new()
   expect player.press("2h").contains("the DESSERT has a letter to spare")
   expect player.press("h").contains("move the S from DESSERT to NAIL, to make SNAIL.")
   expect player.press("   ").contains("DESERT can be walked on. SNAIL won't budge.")
@@ -122,7 +122,7 @@ test "a hint owns up to a dead end" {
 }
 
 test "the guide has the rules and every word, and closes to the same scene" {
-  var player = Player {}
+  var player = Player.new()
   var seen = player.press("?")
   expect seen.contains("Everything is what it spells")
   for _ in 0..4 { seen += player.press(down.repeat(12)) }
@@ -140,7 +140,7 @@ fn board_lines(screen: Str) -> List<Str> { copy screen.lines()[2..2 + board_rows
 test "no keys lose a letter or the traveler, or break the screen" {
   set_time_limit(120s)
   keys = [up, down, left, right, up, " ", " ", " ", "hh", "hh   ", escape, "u", "?", "o", "s"]
-  var player = Player {}, rng = random.new(each(1, 2))
+  var player = Player.new(), rng = random.new(each(1, 2))
   _ = player.press("{Int(each(BuiltIn.all)) + 1}")
   for _ in 0..150 {
     screen = player.press(keys[rng.below(keys.size)])
@@ -168,7 +168,7 @@ test "every letter can be seen once, all along each scene's solution" {
   set_time_limit(120s)
   choice = each(BuiltIn.all)
   start = choice.scene().start
-  var player = Player {}
+  var player = Player.new()
   _ = player.press("{Int(choice) + 1}")
   for _ in 0..=choice.scene().fewest_moves {
     for screen in player.follow_hint() {
@@ -178,7 +178,7 @@ test "every letter can be seen once, all along each scene's solution" {
 }
 
 test "the cursor hides nothing, even where a boat and the traveler are on the water" {
-  var player = Player {}
+  var player = Player.new()
   _ = player.press("3")
   for _ in 0..each(5, 6) { _ = player.follow_hint() }
   position = copy player.app.game.board
@@ -206,7 +206,7 @@ fn cart_row(screen: Str) -> Size? {
 }
 
 test "a word that rolls is seen on its way" {
-  var player = Player {}
+  var player = Player.new()
   var rows = List<Size?>()
   rows.push(cart_row(player.press(" r  {right.repeat(4)}{up}{up}{left}{up}{up}")))
   for _ in 0..3 {
@@ -219,8 +219,8 @@ test "a word that rolls is seen on its way" {
 
 test "a player who only does as the hints say earns a star in every scene" {
   set_time_limit(120s)
-  var player = Player {}
-  for scene in built_in.all_scenes {
+  var player = Player.new()
+  for scene in built_in.all_scenes() {
     expect player.app.game.scene == scene
     while not player.app.game.board.is_won() {
       expect not player.press("hh").contains("…")

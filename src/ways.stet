@@ -31,15 +31,22 @@ fn position_of(current: Board) -> Position {
 pub fn Ways.knows(self, current: Board) -> Bool { @routes.has(position_of(current)) }
 
 pub spec fn Ways.keeps(self, earlier: Ways) -> Bool {
-  every position, _ in earlier.routes { @routes.has(position) }
+  every position: Position {
+    if earlier.routes.has(position) { @routes.has(position) }
+  }
 }
 
 // A newer way replaces an older one, or hints could send the traveler to and fro between the two.
 pub fn Ways.remember(edit self, start: Board, plan: [Action]) {
   proved require wins(start, plan)
+  claim @knows(start)
+  claim @keeps(old self)
 
   var current = start
   for at, action in plan {
+    invariant wins(current, plan[at..]) and @keeps(old self)
+    invariant if at == 0 { current == start } else { @knows(start) }
+
     @keep(current, plan[at..])
     current = current.play(action) catch _ { panic("a plan that wins can be played") }
   }
@@ -49,11 +56,14 @@ pub fn Ways.remember(edit self, start: Board, plan: [Action]) {
 
 fn Ways.keep(edit self, start: Board, plan: [Action]) {
   proved require wins(start, plan)
+  claim @knows(start)
+  claim @keeps(old self)
 
   @routes[position_of(start)] = Route { start, plan }
 }
 
 pub fn Ways.recall(self, current: Board) -> List<Action>? {
+  claim (result is not none) == @knows(current)
   claim if result is some(plan) { wins(current, plan) }
 
   route = try @routes.get(position_of(current))

@@ -62,6 +62,10 @@ spec fn has_shift(positions: [Position], position: Board, squares: [Square], shi
   }
 }
 
+spec fn has_no_shelter(position: Position) -> Bool {
+  every square in position.squares { not rules.is_sheltered(position.board.things, square) }
+}
+
 // None of the position's squares is a shelter, and the search has whatever any action leads to.
 spec fn is_explored(positions: [Position], position: Position) -> Bool {
   every from in position.squares {

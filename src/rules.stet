@@ -227,3 +227,22 @@ pub spec fn wins(position: Board, plan: [Action]) -> Bool {
 pub spec fn can_be_won(position: Board) -> Bool {
   any plan: List<Action> { wins(position, plan) }
 }
+
+// Whether the plan wins, and just this many of its actions change a word or its place.
+pub spec fn wins_in(position: Board, plan: [Action], moves: Int) -> Bool {
+  claim if result { moves >= 0 and wins(position, plan) }
+
+  action = plan.first() else return moves == 0 and is_sheltered(position.things, position.traveler)
+  any next: Board {
+    leads_to(position, action, next)
+      and wins_in(next, plan[1..], if next.things == position.things { moves } else { moves - 1 })
+  }
+}
+
+pub spec fn needs_at_least(position: Board, fewest: Int) -> Bool {
+  every plan: List<Action> {
+    every moves: Int {
+      if wins_in(position, plan, moves) { moves >= fewest }
+    }
+  }
+}

@@ -13,6 +13,9 @@ pub type Scene {
 }
   // Every scene can be solved.
   claim rules.wins(@start, @solution)
+  // That takes par, and no plan takes fewer moves.
+  claim rules.wins_in(@start, @solution, @fewest_moves)
+  claim rules.needs_at_least(@start, @fewest_moves)
 
 Scene is Equal
 

@@ -7,7 +7,7 @@ part proofs/solver
 
 import ./board { Action, Board, Shift, is_enclosure }
 import ./grid { Direction, Grid, Square }
-import ./rules { leads_to, wins }
+import ./rules { leads_to, wins, wins_in }
 import ./things { Thing }
 import ./work
 
@@ -30,10 +30,15 @@ type Search {
   positions: List<Position> = [],
   // For each arrangement of the words, the squares from which the traveler has already seen it.
   seen: Map<List<Thing>, List<Bool>> = Map(),
+  // How many moves it takes to reach the positions that are being added.
+  moves: Size = 0,
   work_done: Int = 0,
 }
   claim every i, position in @positions {
-    is_origin(@start, @positions[..i], position.origin, position.board)
+    is_origin(@start, @positions[..i], position.origin, position.board, position.moves)
+  }
+  claim every j, position in @positions {
+    position.moves <= @moves and every i in 0..j { @positions[i].moves <= position.moves }
   }
   claim every position in @positions { position.board.grid == @start.grid }
   claim every each: Board {
@@ -41,7 +46,8 @@ type Search {
   }
 
 pub fn solve(start: Board, work_limit: Int = work.limit) -> Report {
-  claim if result.verdict is :way(way) { wins(start, way.plan) }
+  claim if result.verdict is :way(way) { wins_in(start, way.plan, way.moves) }
+  claim if result.verdict is :way(way) { rules.needs_at_least(start, way.moves) }
   claim if result.verdict is :no_way { not rules.can_be_won(start) }
 
   // It never gives up early.
@@ -53,6 +59,11 @@ pub fn solve(start: Board, work_limit: Int = work.limit) -> Report {
     // Nothing leads out of the positions that are done, except to others that have been found.
     invariant every i in 0..next { is_explored(search.positions, search.positions[i]) }
 
+    invariant search.start == start and is_reached(search.positions, start, 0)
+    invariant every i in next..search.positions.size {
+      search.positions[i].moves + 1 >= search.moves
+    }
+
     invariant checked <= search.positions.size
     invariant every i in 0..checked { has_no_shelter(search.positions[i]) }
 
@@ -61,13 +72,18 @@ pub fn solve(start: Board, work_limit: Int = work.limit) -> Report {
     while checked < search.positions.size {
       invariant every i in 0..checked { has_no_shelter(search.positions[i]) }
 
-      if search.way_to(checked) is some(way) { return search.report(:way(way)) }
+      if search.way_to(checked) is some(way) {
+        proof is_fewest(search, way.moves)
+        return search.report(:way(way))
+      }
+
       checked += 1
     }
 
     if search.work_done >= work_limit { return search.report(:cannot_tell) }
     position = search.positions[next].board
     squares = search.positions[next].squares
+    search.moves = search.positions[next].moves + 1
     spec before = search
     search.add_shifts(next, position, squares)
     search.add_pushes(next, position, squares)
@@ -87,7 +103,11 @@ fn Search.report(self, take verdict: Verdict) -> Report {
 // Returns the way to shelter through this position, if the traveler can walk to one from it.
 fn Search.way_to(self, index: Size) -> Way? {
   proved require index < @positions.size
-  claim if result is some(way) { wins(@start, way.plan) } else { has_no_shelter(@positions[index]) }
+  claim if result is some(way) {
+    wins_in(@start, way.plan, way.moves) and way.moves == @positions[index].moves
+  } else {
+    has_no_shelter(@positions[index])
+  }
 
   position = @positions[index]
   shelter = try position.squares.first_where(square => position.board.is_shelter(square))
@@ -99,7 +119,7 @@ fn Search.has_seen(self, things: [Thing], index: Size) -> Bool {
 }
 
 fn Search.add(edit self, take position: Board, origin: Origin?) {
-  proved require is_origin(@start, @positions, origin, position)
+  proved require is_origin(@start, @positions, origin, position, @moves)
   proved require position.grid == @start.grid
   claim @extends(old self) and is_among(@positions, old position)
 
@@ -107,9 +127,8 @@ fn Search.add(edit self, take position: Board, origin: Origin?) {
   if @has_seen(position.things, grid.index_of(position.traveler)) { return }
   squares = position.walks().keys()
   mark(edit @seen.get_or_insert(position.things, List.filled(grid.area(), false)), grid, squares)
-  moves = if origin is some(last_move) { @positions[last_move.parent].moves + 1 } else { 0 }
   @work_done += work.of_walking(position.things, squares.size)
-  @positions.push(Position { board: position, squares, origin, moves })
+  @positions.push(Position { board: position, squares, origin, moves: @moves })
 }
 
 fn mark(edit marks: List<Bool>, grid: Grid, squares: [Square]) {
@@ -123,7 +142,7 @@ fn mark(edit marks: List<Bool>, grid: Grid, squares: [Square]) {
 
 fn Search.add_pushes(edit self, parent: Size, position: Board, squares: [Square]) {
   proved require parent < @positions.size and @positions[parent].board == position
-  proved require @positions[parent].squares == squares
+  proved require @positions[parent].squares == squares and @positions[parent].moves + 1 == @moves
   claim @extends(old self)
   claim every from in squares { has_pushes(@positions, position, from, Direction.all) }
 
@@ -146,7 +165,7 @@ fn Search.add_pushes(edit self, parent: Size, position: Board, squares: [Square]
 
 fn Search.add_shifts(edit self, parent: Size, position: Board, squares: [Square]) {
   proved require parent < @positions.size and @positions[parent].board == position
-  proved require @positions[parent].squares == squares
+  proved require @positions[parent].squares == squares and @positions[parent].moves + 1 == @moves
   claim @extends(old self)
   claim every shift: Shift { has_shift(@positions, position, squares, shift) }
 
@@ -182,7 +201,7 @@ fn Search.add_shifts(edit self, parent: Size, position: Board, squares: [Square]
 // A shift can close a gap or light a fire, so it matters where the traveler is at the time.
 fn Search.add_shift(edit self, parent: Size, position: Board, squares: [Square], shift: Shift) {
   proved require parent < @positions.size and @positions[parent].board == position
-  proved require @positions[parent].squares == squares
+  proved require @positions[parent].squares == squares and @positions[parent].moves + 1 == @moves
   claim @extends(old self) and has_shift(@positions, position, squares, shift)
 
   var respelled: List<Thing>? = none
@@ -220,11 +239,17 @@ fn walked_to(position: Board, square: Square) -> Board {
 // Returns the actions that lead from the start to this square of this position.
 fn Search.actions_to(self, last: Size, end: Square) -> List<Action> {
   proved require last < @positions.size and rules.is_sheltered(@positions[last].board.things, end)
-  claim wins(@start, result)
+  claim wins_in(@start, result, @positions[last].moves)
 
   var plan = List<Action>(), index = last, square = end
   loop {
-    invariant index < @positions.size and wins_from(@positions[index].board, square, plan)
+    invariant index < @positions.size
+      and wins_from(
+        @positions[index].board,
+        square,
+        plan,
+        @positions[last].moves - @positions[index].moves,
+      )
 
     position = @positions[index]
     plan = after_walk(position.board, square, plan)
@@ -236,13 +261,21 @@ fn Search.actions_to(self, last: Size, end: Square) -> List<Action> {
 
 // Returns a plan that takes a shortest walk to `end`, and then goes on with `rest`.
 pub fn after_walk(position: Board, end: Square, rest: [Action]) -> List<Action> {
-  proved require wins_from(position, end, rest)
-  claim wins(position, result)
+  claim if wins(position.with_traveler(end), rest) { wins(position, result) }
+  claim every moves: Int {
+    if wins_from(position, end, rest, moves) { wins_in(position, result, moves) }
+  }
 
   walks = position.walks()
   var plan = copy rest, square = end
   while walks[square] is some(direction) {
-    invariant wins_from(position, square, plan)
+    invariant if wins(position.with_traveler(end), rest) {
+      wins(position.with_traveler(square), plan)
+    }
+
+    invariant every moves: Int {
+      if wins_from(position, end, rest, moves) { wins_from(position, square, plan, moves) }
+    }
 
     proof board.walking_is_legal(position, square.before_step(direction), direction, square)
     plan.insert(0, :step(direction))

@@ -2,6 +2,7 @@
 import ./board { Board }
 import ./grid { Grid, Square }
 import ./maps { MapError }
+import ./rules
 import ./things { Thing }
 import ./words { Word }
 
@@ -39,8 +40,21 @@ pub type BadEdit =
   | on_traveler(Word)
   | beside_fire
 
+spec fn Design.has_same_setting(self, other: Design) -> Bool {
+  @title == other.title and @story == other.story and @board.grid == other.board.grid
+}
+
 // `spelling` is in capitals.
 pub fn Design.with_word(self, spelling: Str, start: Square) -> Design {
+  // It adds that word there, and nothing else changes.
+  claim if succeeds {
+    @has_same_setting(result) and result.board.traveler == @board.traveler and every thing: Thing {
+      result.board.things.has(thing)
+        == (@board.things.has(thing)
+          or (thing.start == start and thing.word.letters() == spelling.bytes))
+    }
+  }
+
   word = Word.find(spelling) else fail BadEdit.unlisted(spelling)
   thing = Thing { word, start }
   if not @board.grid.has(start) or not @board.grid.has(thing.last_square()) {
@@ -55,11 +69,24 @@ pub fn Design.with_word(self, spelling: Str, start: Square) -> Design {
 }
 
 pub fn Design.without_word_at(self, square: Square) -> Design {
+  claim if succeeds {
+    @has_same_setting(result) and result.board.traveler == @board.traveler and every thing: Thing {
+      result.board.things.has(thing)
+        == (@board.things.has(thing) and not rules.lies_on(thing, square.column, square.row))
+    }
+  }
+
   @with_board(@board.things.filter(thing => not thing.covers(square)), @board.traveler)
 }
 
 pub fn Design.with_traveler(self, square: Square) -> Design {
   require @board.grid.has(square)
+
+  claim if succeeds {
+    @has_same_setting(result)
+      and result.board.traveler == square
+      and every thing: Thing { result.board.things.has(thing) == @board.things.has(thing) }
+  }
 
   @with_board(@board.things, square)
 }

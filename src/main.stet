@@ -30,6 +30,10 @@ const max_scenes = 7
 
 Options is cli.Cli { files as "FILE", workshop as "--edit FILE" }
 
+// Only a save changes a file, and only the workshop's keys can ask for one.
+claim never uses files except [files.read, scene_files.save]
+claim never uses scene_files.save except [workshop_view.designing_keys]
+
 // How long the program has to finish after a signal such as SIGTERM.
 const time_to_stop = 5s
 
@@ -82,6 +86,9 @@ fn check(files: [cli.File]) -> u8 {
 }
 
 fn play(files: [cli.File]) -> u8 {
+  claim never uses files except [scene_files.load_scene]
+  claim if files.is_empty() { scene_files.load_scene never called }
+
   var loaded = List<Scene>()
   for file in files {
     loaded.push(scene_files.load_scene(file.path()) catch complaint {

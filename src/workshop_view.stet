@@ -82,6 +82,11 @@ fn suggestion_panel(typed: Str) {
 }
 
 fn designing_keys(edit shop: Workshop, path: Path) {
+  // It saves only to the file that's open, and only when s is pressed.
+  claim before scene_files.save(target, _) {
+    identical(target, path) and last ui.is_pressed(:char('s'), _, _) returned true
+  }
+
   key_row([
     ("Arrows", "move"),
     ("Space", "begin a word"),

@@ -176,6 +176,8 @@ fn Hinter.moves_to_undo(edit self, history: [Board], work_limit: Int) -> (Size, 
   var unknown = history.size, is_lost = true, work_left = work_limit
   while known + 1 < unknown {
     invariant known < unknown <= history.size and @ways.keeps(old @ways)
+
+    // There's a way to show from `known`. If `is_lost`, there's certainly none from `unknown`.
     invariant @ways.knows(history[known]) and can_be_won(history[known])
     invariant unknown == history.size or not is_lost or not can_be_won(history[unknown])
 

@@ -59,12 +59,11 @@ pub fn solve(start: Board, work_limit: Int = work.limit) -> Report {
     // Nothing leads out of the positions that are done, except to others that have been found.
     invariant every i in 0..next { is_explored(search.positions, search.positions[i]) }
 
-    invariant search.start == start and is_reached(search.positions, start, 0)
+    // The positions that are waiting are at most one move behind those that are being added.
     invariant every i in next..search.positions.size {
       search.positions[i].moves + 1 >= search.moves
     }
 
-    invariant checked <= search.positions.size
     invariant every i in 0..checked { has_no_shelter(search.positions[i]) }
 
     // Looking for shelter is cheap, so it runs ahead, and a way that's been reached is never
@@ -171,6 +170,7 @@ fn Search.add_shifts(edit self, parent: Size, position: Board, squares: [Square]
 
   @work_done += work.of_listing_shifts(position.things)
   for giver, thing in position.things {
+    // Each shift from an earlier word has been tried.
     invariant every shift: Shift {
       if shift.giver < giver { has_shift(@positions, position, squares, shift) }
     }

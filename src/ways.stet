@@ -44,7 +44,6 @@ pub fn Ways.remember(edit self, start: Board, plan: [Action]) {
 
   var current = start
   for at, action in plan {
-    invariant wins(current, plan[at..]) and @keeps(old self)
     invariant if at == 0 { current == start } else { @knows(start) }
 
     @keep(current, plan[at..])

@@ -45,4 +45,5 @@
 - While a word is being typed, every letter key types, and the arrows move the word. A refused word stays there to be mended. If more words begin that way than fit beside the board, the rest are counted.
 - Work is unsaved when the design differs from the one that was opened or last saved, so an edit that's undone isn't. A new file isn't made until s is pressed.
 - When q asks, y quits, and n or Esc goes back.
-- s writes Unix line ends, and no trailing blank lines.
+- s writes Unix line ends, and no trailing blank lines. It replaces the file whole, without looking for changes that another program has made since it was opened.
+- If a failing disk reports its error only after the file has been replaced, s says that it couldn't save, though the file may have the new scene.

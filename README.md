@@ -1,6 +1,6 @@
 # One Letter Out of Place
 
-A landscape puzzle for the terminal, in which everything is made of its own name. Take the R from a BROOK and it's a BOOK. Give it to a CAT, and that's a CART, which rolls. Shift letters and push words to get the traveler, `(I)`, to shelter in seven small scenes.
+A landscape puzzle for the terminal, in which everything is made of its own name. Take the R from a BROOK and it's a BOOK. Give it to a CAT, and that's a CART, which rolls. Shift letters and push words to get the traveler, `(I)`, to shelter in seven small scenes, and then make scenes of your own.
 
     stet build
     tmp/main
@@ -21,6 +21,41 @@ For a first move, press Space, r, Space, Space.
 
 Each word in the list blocks, slides, rolls, floats, burns or kindles, or is water, ground or shelter. A word shrinks and grows at its right end. A shift, a push and a square of sailing are one move each, and walking is free. Par is the fewest moves possible, and earns a ★.
 
+## Your own scenes
+
+    tmp/main --edit ford.txt            # design a scene in the workshop
+    tmp/main --check ford.txt yard.txt  # print each file's verdict
+    tmp/main ford.txt yard.txt          # play one to seven files in place of the game's own
+
+A scene file has a title of 1 to 17 characters and a story of up to 200, each on a line of printable ASCII. Then comes the map, in 1 to 8 equal rows of 1 to 14 squares. A capital begins a listed word, small letters continue it, a dot is empty, and one @ is the traveler, who can't start beside a fire. Windows line ends and trailing blank lines are fine.
+
+    The Ford
+    I need something that floats.
+    Hut......
+    RiverPond
+    .........
+    ..Bat....
+    @..Coat..
+
+A verdict is `par N`, `no way` or `can't tell`, or else what's wrong with the file. `--check` needs no terminal, and exits 0 if every file has a par and otherwise 1. Only files that have a par can be played.
+
+| Workshop key | What it does |
+|-|-|
+| Arrows | Move the cursor |
+| Space | Begin a word. Type it, and Enter lays it, Backspace erases a letter, and Esc gives up |
+| x, @ | Remove the word under the cursor, or put the traveler there |
+| u | Undo an edit |
+| p | Give the verdict, and play the scene if it has a par. Esc while walking comes back |
+| s | Save, whatever the verdict |
+| q | Quit, asking first if there's unsaved work |
+
+The workshop keeps a file's title, story and size. To change those, use a text editor.
+
+### The limit on a search
+A search gives up after **3,500,000,000 units of work**, so a file gets the same verdict on any machine. src/work.stet says what each square walked and each move tried counts for. On an open 14 by 8 board with nine words, the limit comes to about 180,000 positions. Across fifty roomy boards, giving up took 2.5 to 4.8 seconds on the machine where it was set, and up to 360 MB. If a scene gets `can't tell`, give it fewer loose words or less room.
+
+A hint gets an eighth more in all, since it may search earlier boards too. If it can't tell, it says how many times to press u to reach a board from which it knows the way. It keeps each way that it finds, so following it never depends on another search.
+
 ## What's proved
 src/rules.stet states the rules a tile at a time, apart from the code that plays them. These hold on any board, and not just in the seven scenes.
 
@@ -32,18 +67,24 @@ src/rules.stet states the rules a tile at a time, apart from the code that plays
 - **No legal move is refused,** whether it's a step or a shift. The list of places for a letter has every legal one, counting both sides of a double letter as one, and none of them moves another letter.
 - **A game** begins on the scene's own board with no moves made, and is won exactly when the traveler is in a shelter.
 - **Undo** brings back the board as it was just before the last move. Walking isn't counted as a move, and a refused action changes nothing.
-- **The solver's plan** can be played, and ends in a shelter. It says "no way" only when no plan of any length would win.
-- **A hint** is the beginning of a plan that wins, whenever there is one. Its path starts under the traveler and joins up, and it names the word that's really pushed or sailed. At a dead end, taking back as many moves as it says leads to a board that can be won, and one fewer doesn't.
+- **The solver's plan** can be played, ends in a shelter, and has the fewest moves of any. It says "no way" only when no plan of any length would win, and "can't tell" only once its work has reached the limit.
+- **Every scene that can be played** can be solved at its par, and in no fewer moves. That goes for the seven, for files and for the workshop's p.
+- **A hint** either says to undo, or is the beginning of a plan that wins. Its path starts under the traveler and joins up, and it names the word that's really pushed or sailed. It says "no way" only if there's none, and that it can't tell if there's a way only if a full search gives up. Taking back as many moves as it says leads to a board from which it will show a way. One fewer leads to a board that can't be won, unless the hint says that it can't tell.
+- **An edit** that's allowed adds the word, removes the word or moves the traveler as it was asked to, and changes nothing else. Which edits are refused is only tested.
+- **Files.** Only s in the workshop changes one, and with no arguments none is touched. That the text opens as exactly the design is checked on every save, before anything is written.
 
 An object's word is nothing but a place in the word list, so it can't be unlisted, and its behavior is always that entry's. The build fails if a word is listed twice.
 
-The proofs stop at the board, the game, the solver and a hint's data, and don't cover the keys or the screen. They're about calls that return, so they don't rule out a panic or an endless search. They take on trust each word's kind, the four directions, and the board that a scene's map is read as.
+The proofs stop at the board, the game, the solver, a hint's data, the edits and the use of files, and don't cover the other keys or the screen. They're about calls that return, so they don't rule out a panic or an endless search. They take on trust each word's kind, the four directions, and the board that a scene's map is read as.
 
 ## What's only tested
-- That the solver answers at all, and that its plan has the fewest moves. It's compared with a plain search on 3,000 small boards.
-- That each scene can be solved at its par, and that one hint after another gets there, without going in circles. For each position that a player can reach in the seven scenes, the solver answers, and if there's a way, the hint leads one move nearer. That's tried from one of the squares that the traveler can walk between.
+- That the solver answers at all. It's compared with a plain search on 3,000 small boards. How long it takes was measured by hand.
+- That one hint after another gets to shelter, without going in circles or losing the way, even where searches give up. For each position that a player can reach in the seven scenes, the solver answers well within its limit, and if there's a way, the hint leads one move nearer. That's tried from one of the squares that the traveler can walk between.
+- Which files are well-formed, what's said of the others, and the exit codes.
+- That an edit is refused just when a file couldn't hold it, that every design can be saved, and that a save that fails on a full disk or a forbidden file keeps the old one.
+- The workshop's undo, that playing leaves the design alone, and when q asks.
 - What a hint shows. A test player reads the arrows, the marked letter and the sentence from the screen, and each has to come true.
-- That every letter can be seen just once, even under a boat, the traveler or the cursor, that the traveler can always be seen, that the right empty squares are drawn hot, and that only a win at par earns a ★.
+- That every letter can be seen just once, even under a boat, the traveler or the cursor, that the traveler can always be seen, that the right squares are drawn hot, and that only a win at par earns a ★.
 - The kind of a word from each family, the directions, the reading of maps, and all else about the screen and the keys.
 
 The moves are also compared with a separate model of the rules, in case a claim and the code share a mistake.
@@ -51,9 +92,12 @@ The moves are also compared with a separate model of the rules, in case a claim 
 ## The code
 | In src/ | |
 |-|-|
-| words, scenes, maps | The word list, the scenes, and the reader of their maps |
+| words, built_in, maps | The word list, the seven scenes, and the reader and writer of maps |
+| designs, scenes, scene_files | A scene as a file has it and its edits, a scene that has a par, and the disk |
 | grid, things, fire, board, game | The rules, and undo |
 | rules, proofs/ | The rules as the claims state them, and the solver's lemmas. None of it runs |
-| solver, hints | The search, and the advice that's made from it |
+| solver, work, ways, hints | The search, its limit, the ways that it has found, and the advice that's made from them |
 | app, tiles, narration | The state of the interface, its cursor, and what the traveler says |
-| view, landscape, guide, main | The screen and the keys |
+| workshop | The state of the workshop |
+| view, workshop_view, landscape, guide | The screen and the keys |
+| main | The command line |

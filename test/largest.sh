@@ -1,5 +1,6 @@
 #!/bin/sh
-# Checks the largest scene files with the built program, PROGRAM.
+# Checks the largest scene files with the built program, PROGRAM. It takes about ten seconds under
+# --thorough, which optimizes the program, and over a minute without.
 
 # Checks a file that has the longest title and story, and then whatever is on standard input.
 # The arguments are the exit code and the verdict.

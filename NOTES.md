@@ -1,8 +1,7 @@
 # Notes
 
 ## Open questions about the spec
-- **Should Ctrl-C ask about unsaved work in the workshop?** The ticket only says that q asks. Here Ctrl-C ends the program at once, as it does in the game, and the work is lost.
-- **Does a word that floats look hot while it's on land?** Here it doesn't, since it's pushed and not entered. It counts as a boat once it's afloat.
+None.
 
 ## Rules that must always hold
 1. No letter is ever created or destroyed.
@@ -16,6 +15,8 @@
 9. A search is limited by work and not by time, so a file gets the same verdict everywhere, the workshop included.
 10. A saved scene opens as exactly the scene that was designed.
 11. Nothing but s in the workshop changes a file, and with no arguments no file is touched.
+12. Writing a title or a story never changes the map or the verdict.
+13. In the workshop, u takes back edits of every kind one at a time, the newest first.
 
 ## Other rules that a player would notice
 ### Playing
@@ -26,6 +27,7 @@
 - A word that floats is afloat as soon as one tile is on water. All of it can then be walked on, and it can't be pushed.
 - A shift is refused if it would sink a word, turn the ground under a word or the traveler into something else that can't bear them, or light a fire beside the traveler.
 - Heat and fire don't pass across corners. A square that's too hot to enter has a `^`. On ground, a boat or a shelter, that's to the right of the letter and of the pattern below it.
+- A word that floats doesn't look hot while it's on land, since it's pushed and not entered.
 - A letter that's covered shows in small type below whatever is on it, and can still be moved. While the cursor is on it, it trades places with the letter above. A letter underfoot that the cursor or a hint marks shows inside the traveler, as `([E])`.
 - Undo also takes back the walking since that move. A restart doesn't ask and can't be undone, and opening a scene restarts it, even the one that's open.
 - Stars last until the program ends, and q quits the game without asking.
@@ -43,7 +45,11 @@
 ### The workshop
 - A file has one thing on a square, so neither a word nor the traveler can be put on ground, water or a shelter.
 - While a word is being typed, every letter key types, and the arrows move the word. A refused word stays there to be mended. If more words begin that way than fit beside the board, the rest are counted.
+- While a title or a story is being written, every character types and the arrows do nothing. Enter makes it one edit, unless it hasn't changed.
+- A title or a story is held to what a file can have. A character that isn't printable ASCII, or is one too many, is refused as it's typed, and Enter refuses an empty title. Each refusal says why, and the writing goes on. Spaces are kept, even in a title that has nothing else.
+- Text that's pasted into a title or a story goes in whole, or is refused whole.
 - Work is unsaved when the design differs from the one that was opened or last saved, so an edit that's undone isn't. A new file isn't made until s is pressed.
-- When q asks, y quits, and n or Esc goes back.
+- When q asks, y quits, and n or Esc goes back. Ctrl-C ends the program at once, without asking.
+- If the terminal becomes too small while a title or a story is being written, q is the only key, and it counts what's been written as unsaved work.
 - s writes Unix line ends, and no trailing blank lines. It replaces the file whole, without looking for changes that another program has made since it was opened.
 - If a failing disk reports its error only after the file has been replaced, s says that it couldn't save, though the file may have the new scene.

@@ -6,13 +6,19 @@ import ./rules
 import ./things { Thing }
 import ./words { Word }
 
-const max_title_size = 17
-const max_story_size = 200
 const max_columns = 14
 const max_rows = 8
 
 // Lines are numbered from 1.
 const first_map_line = 3
+
+// The two lines of text above the map.
+pub table Prose | line: Int | min_size: Size | max_size: Size {
+  title         | 1         | 1              | 17
+  story         | 2         | 0              | 200
+}
+
+fn is_printable(text: [u8]) -> Bool { text.all(byte => byte is ' '..='~') }
 
 pub type Design { pub readonly title: Text, pub readonly story: Text, pub readonly board: Board }
 
@@ -27,6 +33,13 @@ pub fn Design.untitled() -> Design {
   Design { title: "Untitled", story: "", board: empty }
 }
 
+pub fn Design.text_of(self, prose: Prose) -> Str {
+  match prose {
+    :title => @title
+    :story => @story
+  }
+}
+
 pub fn Design.file_text(self) -> Text {
   "{@title}\n{@story}\n{maps.draw_rows(@board).join("\n")}\n"
 }
@@ -39,6 +52,9 @@ pub type BadEdit =
   | overlap(Word, Word)
   | on_traveler(Word)
   | beside_fire
+  | unprintable(Prose)
+  | too_short(Prose)
+  | too_long(Prose)
 
 spec fn Design.has_same_setting(self, other: Design) -> Bool {
   @title == other.title and @story == other.story and @board.grid == other.board.grid
@@ -91,6 +107,16 @@ pub fn Design.with_traveler(self, square: Square) -> Design {
   @with_board(@board.things, square)
 }
 
+pub fn Design.with_prose(self, prose: Prose, text: Str) -> Design {
+  if not is_printable(text) { fail BadEdit.unprintable(prose) }
+  if text.size < prose.min_size { fail BadEdit.too_short(prose) }
+  if text.size > prose.max_size { fail BadEdit.too_long(prose) }
+  match prose {
+    :title => Design { ..self, title: text }
+    :story => Design { ..self, story: text }
+  }
+}
+
 // The words are kept in the order that a file gives them. The solver tries them in that order, so
 // any other could give the workshop a different verdict from the saved file.
 fn Design.with_board(self, things: [Thing], traveler: Square) -> Design {
@@ -119,8 +145,8 @@ pub fn read(file: [u8]) -> Design {
   }
 
   Design {
-    title: read_prose(title, 1, "title", min_size: 1, max_size: max_title_size),
-    story: read_prose(story, 2, "story", min_size: 0, max_size: max_story_size),
+    title: read_prose(title, :title),
+    story: read_prose(story, :story),
     board: read_map(lines[2..]),
   }
 }
@@ -137,8 +163,9 @@ fn lines_of(file: [u8]) -> List<[u8]> {
   lines
 }
 
-fn read_prose(text: [u8], line: Int, name: Str, min_size: Size, max_size: Size) -> Text {
-  if not text.all(byte => byte is ' '..='~') {
+fn read_prose(text: [u8], prose: Prose) -> Text {
+  (line, name, min_size, max_size) = (prose.line, prose.name, prose.min_size, prose.max_size)
+  if not is_printable(text) {
     fail Mistake { line, problem: "the {name} can only have printable ASCII characters" }
   }
 

@@ -147,3 +147,27 @@ test "an edit is allowed just when the same change to the file is, and is saved 
 
   expect 100 < refusals < 700
 }
+
+test "a title or a story that a file couldn't hold is refused" {
+  expect design(ford).with_prose(:title, "") fails :too_short(:title)
+  expect design(ford).with_prose(:title, "Eighteen letters!!") fails :too_long(:title)
+  expect design(ford).with_prose(:story, "s".repeat(201)) fails :too_long(:story)
+
+  prose = each(Prose.all)
+  for text in ["Café", "a\tb", "a\n@", "a\r", "\x7f"] {
+    expect design(ford).with_prose(prose, text) fails BadEdit.unprintable(prose)
+  }
+}
+
+test "a title or a story is allowed just when a file can have it, and is saved exactly" {
+  (prose, former) = each((Prose.title, "The Ford"), (Prose.story, "I need something that floats."))
+  size = each(0, 1, 17, 18, 200, 201)
+  for code in 0..256 {
+    text = "{Char(u8(code))}".repeat(size)
+    file = ford.replace(former, text)
+    edited: Design? = design(ford).with_prose(prose, text) catch _ { none }
+    opened: Design? = read(file) catch _ { none }
+    expect edited == if opened?.text_of(prose) == text { opened } else { none }
+    if edited is some(allowed) { expect allowed.file_text() == file }
+  }
+}

@@ -1,11 +1,14 @@
 // The state of the workshop, and what the designer can do to it. It knows nothing about keys, the
 // screen or files.
 import ./app { App, Note }
-import ./designs { Design }
+import ./designs { Design, Prose }
 import ./grid { Direction, Square }
 import ./narration
 import ./scenes { Scene }
 import ./words { Word }
+
+// A title or a story that's being written. It isn't part of the design until it's kept.
+pub data Draft { prose: Prose, text: Text }
 
 pub type Workshop {
   pub readonly design: Design,
@@ -16,6 +19,7 @@ pub type Workshop {
   pub readonly cursor: Square = Square { column: 0, row: 0 },
   // The capitals of a word that's been begun at the cursor.
   pub readonly typed: Text? = none,
+  pub readonly draft: Draft? = none,
   pub readonly note: Note? = none,
   // The design being played. It has a board of its own, so the play can't touch the design.
   pub trial: App? = none,
@@ -61,6 +65,32 @@ pub fn Workshop.place_traveler(edit self) {
   @change_to(@design.with_traveler(@cursor) catch e { return @refuse(narration.bad_edit(e)) })
 }
 
+pub fn Workshop.begin_draft(edit self, prose: Prose) {
+  (@draft, @note) = (Draft { prose, text: @design.text_of(prose) }, none)
+}
+
+pub fn Workshop.give_up_draft(edit self) { (@draft, @note) = (none, none) }
+
+// What the design couldn't take is refused now, so that it needn't be found and erased later.
+pub fn Workshop.add_to_draft(edit self, more: Str) {
+  draft = @draft else return
+  text = draft.text + more
+  _ = @design.with_prose(draft.prose, text) catch e { return @refuse(narration.bad_edit(e)) }
+  (@draft, @note) = (Draft { ..draft, text }, none)
+}
+
+pub fn Workshop.erase_from_draft(edit self) {
+  edit draft = @draft else return
+  _ = draft.text.pop()
+  @note = none
+}
+
+pub fn Workshop.keep_draft(edit self) {
+  Draft { prose, text } = @draft else return
+  @change_to(@design.with_prose(prose, text) catch e { return @refuse(narration.bad_edit(e)) })
+  @draft = none
+}
+
 fn Workshop.change_to(edit self, edited: Design) {
   if edited != @design { @history.push(@design) }
   (@design, @note) = (edited, none)
@@ -80,7 +110,9 @@ pub fn Workshop.try_out(edit self) {
   (@trial, @note) = (App.new([scene]), Note { text: "This scene is par {scene.fewest_moves}." })
 }
 
-pub fn Workshop.has_unsaved_work(self) -> Bool { @design != @saved }
+pub fn Workshop.has_unsaved_work(self) -> Bool {
+  @design != @saved or (@draft is some(draft) and draft.text != @design.text_of(draft.prose))
+}
 
 pub fn Workshop.mark_saved(edit self) {
   (@saved, @note) = (@design, Note { text: "Saved.", tone: :triumph })

@@ -6,6 +6,14 @@ fn Workshop.lay(edit self, spelling: Str) {
   @lay_word()
 }
 
+// Erases some characters, adds some, and tries to keep what that leaves.
+fn Workshop.rewrite(edit self, prose: Prose, erased: Int, more: Str) {
+  @begin_draft(prose)
+  for _ in 0..erased { @erase_from_draft() }
+  for character in more.chars { @add_to_draft("{character}") }
+  @keep_draft()
+}
+
 test "the cursor starts at top left, and stays on the board" {
   var workshop = Workshop.new(design(ford))
   workshop.go(each(:up, :left))
@@ -26,7 +34,46 @@ test suggestions_for {
 
 fn suggestions_for(typed: Str) -> Text { suggestions(typed).map(word => word.text()).join(" ") }
 
-type Step = go(Direction) | lay_elm | lay_fire | lay_nonsense | remove | place | undo
+test "a draft begins as the text stands, and changes the design only once it's kept" {
+  (prose, text) = each((Prose.title, "The Ford"), (Prose.story, "I need something that floats."))
+  var workshop = Workshop.new(design(ford))
+  workshop.begin_draft(prose)
+  expect workshop.draft == Draft { prose, text } and not workshop.has_unsaved_work()
+  workshop.add_to_draft(" II!")
+  workshop.erase_from_draft()
+  expect workshop.design == design(ford) and workshop.has_unsaved_work()
+
+  if each(true, false) {
+    workshop.keep_draft()
+    expect workshop.design == design(ford.replace(text, "{text} II"))
+  } else {
+    workshop.give_up_draft()
+    expect workshop.design == design(ford) and not workshop.has_unsaved_work()
+  }
+
+  expect workshop.draft is none
+}
+
+test "a title that's refused stays to be mended" {
+  var workshop = Workshop.new(design(ford))
+  workshop.rewrite(:title, 9, "")
+  expect workshop.note?.text == "A title can't be empty." and workshop.design == design(ford)
+  workshop.add_to_draft("A")
+  workshop.keep_draft()
+  expect workshop.design.title == "A" and workshop.note is none
+}
+
+type Step =
+  | go(Direction)
+  | lay_elm
+  | lay_fire
+  | lay_nonsense
+  | remove
+  | place
+  | rewrite(Prose, Erased, Text)
+  | undo
+
+type Erased = Int where 0 <= it <= 30
 
 test "undo takes back just the steps that changed the design, one at a time" (steps: List<Step>) {
   var workshop = Workshop.new(design(ford)), earlier = List<Design>()
@@ -39,6 +86,11 @@ test "undo takes back just the steps that changed the design, one at a time" (st
       :lay_nonsense => workshop.lay("ELMO")
       :remove => workshop.remove_word()
       :place => workshop.place_traveler()
+      :rewrite(prose, erased, more) => {
+        workshop.rewrite(prose, erased, more)
+        expect workshop.design.board == before.board
+        expect design(workshop.design.file_text()) == workshop.design
+      }
       :undo => {
         workshop.undo()
         expect workshop.design == (earlier.pop() else before)

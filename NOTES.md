@@ -47,6 +47,7 @@ None.
 - While a word is being typed, every letter key types, and the arrows move the word. A refused word stays there to be mended. If more words begin that way than fit beside the board, the rest are counted.
 - While a title or a story is being written, every character types and the arrows do nothing. Enter makes it one edit, unless it hasn't changed.
 - A title or a story is held to what a file can have. A character that isn't printable ASCII, or is one too many, is refused as it's typed, and Enter refuses an empty title. Each refusal says why, and the writing goes on. Spaces are kept, even in a title that has nothing else.
+- What's being written shows below the board in full rows, which may break inside a word, so that every space can be seen.
 - Text that's pasted into a title or a story goes in whole, or is refused whole.
 - Work is unsaved when the design differs from the one that was opened or last saved, so an edit that's undone isn't. A new file isn't made until s is pressed.
 - When q asks, y quits, and n or Esc goes back. Ctrl-C ends the program at once, without asking.

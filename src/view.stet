@@ -138,6 +138,11 @@ pub fn speech(note: Note) {
 // A story with very long words may not fit if it's broken between them, so it's broken anywhere.
 fn fitted(text: Str) -> Text {
   if tui.wrap([Run { text }], speech_columns).size <= speech_rows { return text }
+  in_full_rows(text)
+}
+
+// Breaks ASCII text wherever a row of speech is full, so that no space is lost at a row's end.
+pub fn in_full_rows(text: Str) -> Text {
   text.bytes.chunks(speech_columns).map(row => row.utf8_lossy()).join("\n")
 }
 

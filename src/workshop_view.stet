@@ -5,14 +5,16 @@ import ./app { Note }
 import ./landscape
 import ./scene_files
 import ./view { key_row }
-import ./workshop { Workshop }
+import ./workshop { Draft, Workshop }
 
 // This runs again after every key or timer, so it changes the state only inside a handler.
 pub fn show(edit shop: Workshop, path: Path) {
-  view.centered(() => if shop.trial is none {
-    design_page(edit shop, path)
-  } else {
+  view.centered(() => if shop.trial is not none {
     trial_page(edit shop)
+  } else if shop.draft is not none {
+    writing_page(edit shop)
+  } else {
+    design_page(edit shop, path)
   })
 
   if ui.is_pressed(:char('q')) {
@@ -93,10 +95,19 @@ fn designing_keys(edit shop: Workshop, path: Path) {
     ("x", "remove a word"),
     ("@", "put the traveler here"),
   ])
-  key_row([("u", "undo"), ("p", "check and play"), ("s", "save"), ("q", "quit")])
+  key_row([
+    ("t", "edit title"),
+    ("w", "edit story"),
+    ("u", "undo"),
+    ("p", "check and play"),
+    ("s", "save"),
+    ("q", "quit"),
+  ])
   if ui.is_pressed(:char(' ')) { shop.begin_word() }
   if ui.is_pressed(:char('x')) { shop.remove_word() }
   if ui.is_pressed(:char('@')) { shop.place_traveler() }
+  if ui.is_pressed(:char('t')) { shop.begin_draft(:title) }
+  if ui.is_pressed(:char('w')) { shop.begin_draft(:story) }
   if ui.is_pressed(:char('u')) { shop.undo() }
   if ui.is_pressed(:char('p')) { shop.try_out() }
   if ui.is_pressed(:char('s')) { save(edit shop, path) }
@@ -114,4 +125,42 @@ fn typing_keys(edit shop: Workshop) {
   if ui.is_pressed(:backspace) { shop.erase_letter() }
   if ui.is_pressed(:enter) { shop.lay_word() }
   if ui.is_pressed(:escape) { shop.give_up_word() }
+}
+
+// The draft takes the place of the traveler's speech, so a refusal is shown beside the board.
+fn writing_page(edit shop: Workshop) {
+  draft = shop.draft else return
+  view.heading(shop.design.title, "Workshop")
+  view.board_row(
+    (edit frame, beat) => draw_board(edit frame, shop, beat),
+    () => draft_panel(draft, shop.note),
+  )
+
+  view.speech(Note { text: view.in_full_rows("{draft.text}_") })
+  writing_keys(edit shop, draft.prose.name)
+}
+
+fn draft_panel(draft: Draft, refusal: Note?) {
+  ui.label("Writing the {draft.prose.name}", style: Style { bold: true })
+  ui.label("{draft.text.size} of {draft.prose.max_size} characters")
+  ui.label("")
+  if refusal is some(note) { ui.text(note.text, Style { color: :red }) }
+}
+
+fn writing_keys(edit shop: Workshop, name: Str) {
+  key_row([("Type", "at the end of the {name}"), ("Backspace", "erase a character")])
+  key_row([("Enter", "keep it"), ("Esc", "give up")])
+  ui.on_event(event => {
+    match event {
+      :key(:char(character), :plain) => shop.add_to_draft("{character}")
+      :paste(text) => shop.add_to_draft(text)
+      else => return false
+    }
+
+    true
+  })
+
+  if ui.is_pressed(:backspace) { shop.erase_from_draft() }
+  if ui.is_pressed(:enter) { shop.keep_draft() }
+  if ui.is_pressed(:escape) { shop.give_up_draft() }
 }

@@ -149,3 +149,46 @@ test "a scene can't be saved in a folder that's missing" with scenarios {
     expect workshop.wait_for_exit(1s) == 0 and read_file("missing/new.txt") is none
   })
 }
+
+test "a new scene is given a title and a story, saved and played" with scenarios {
+  with_samples(() => {
+    story = "I just want a quiet, dry spot by 6."
+    workshop = start_command("--edit new.txt", has_terminal: true)
+    press(workshop, " hut\rt", "Untitled_")
+    press(workshop, "{"\x7f".repeat(8)}Squatter's Hut\r", "PLACE   Squatter's Hut")
+    press(workshop, "w{story}\r", "{story}\n")
+    expect read_file("new.txt") is none
+    workshop.type_text("sq")
+    expect workshop.wait_for_exit(1s) == 0
+    expect read_file("new.txt")
+      == "Squatter's Hut\n{story}\nHut...........\n{"..............\n".repeat(6)}@.............\n"
+
+    game = start_command("new.txt", has_terminal: true)
+    for text in ["PLACE   Squatter's Hut", "1 Squatter's Hut", story, "Par 0"] {
+      press(game, "", text)
+    }
+
+    game.type_text("q")
+    expect game.wait_for_exit(1s) == 0
+  })
+}
+
+test "a story that's erased is saved as an empty line" with scenarios {
+  with_samples(() => {
+    workshop = start_command("--edit ford.txt", has_terminal: true)
+    press(workshop, "w{"\x7f".repeat(29)}\rs", "Saved.")
+    workshop.type_text("q")
+    expect workshop.wait_for_exit(1s) == 0
+    expect read_file("ford.txt") == samples.ford.replace("I need something that floats.", "")
+    expect run_command("--check ford.txt") == CommandResult { stdout: "ford.txt: par 3\n" }
+  })
+}
+
+test "Ctrl-C ends the workshop without asking, even while a title is being written" with scenarios {
+  with_samples(() => {
+    workshop = start_command("--edit ford.txt", has_terminal: true)
+    press(workshop, "xt II", "The Ford II_")
+    workshop.type_text("\x03")
+    expect workshop.wait_for_exit(1s) == 130 and read_file("ford.txt") == samples.ford
+  })
+}

@@ -108,6 +108,18 @@ pub fn Design.with_traveler(self, square: Square) -> Design {
 }
 
 pub fn Design.with_prose(self, prose: Prose, text: Str) -> Design {
+  // It sets that text, and nothing else changes.
+  claim if succeeds {
+    identical(result.board, @board)
+      and result.title == (if prose is :title { text } else { @title[..] })
+      and result.story == (if prose is :story { text } else { @story[..] })
+  }
+
+  // It takes just what a file can have.
+  claim succeeds
+    == ((every byte in text.bytes { 32 <= byte <= 126 })
+      and if prose is :title { 1 <= text.size <= 17 } else { text.size <= 200 })
+
   if not is_printable(text) { fail BadEdit.unprintable(prose) }
   if text.size < prose.min_size { fail BadEdit.too_short(prose) }
   if text.size > prose.max_size { fail BadEdit.too_long(prose) }

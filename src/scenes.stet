@@ -31,6 +31,13 @@ pub fn Scene.new(title: Str, story: Str, start: Board, work_limit: Int = work.li
 
   claim if fails NoPar.no_way { not rules.can_be_won(start) }
 
+  // The verdict is the solver's, which never sees the title or the story.
+  claim match solver.solve(start, work_limit).verdict {
+    :way(way) => succeeds and result.fewest_moves == way.moves
+    :no_way => fails NoPar.no_way
+    :cannot_tell => fails NoPar.cannot_tell
+  }
+
   match solver.solve(start, work_limit).verdict {
     :way(way) => Scene { title, story, start, fewest_moves: way.moves, solution: way.plan }
     :no_way => fail NoPar.no_way

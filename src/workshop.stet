@@ -25,6 +25,24 @@ pub type Workshop {
   pub trial: App? = none,
   pub is_asking_to_quit: Bool = false,
 }
+  // Whatever changes the design either adds one step to the history or takes the newest back, and
+  // nothing else touches the history.
+  claim every method {
+    if @design == old @design {
+      @history == old @history
+    } else {
+      @history == old @history + [old @design] or @history + [@design] == old @history
+    }
+  }
+  // No step of the history is one that changed nothing.
+  claim @history.last() != @design
+    and every i in 1..@history.size { @history[i - 1] != @history[i] }
+
+// Whether the history has gained just the edit, if any, that led here from `earlier`.
+spec fn Workshop.follows(self, earlier: Workshop) -> Bool {
+  @history
+    == if @design == earlier.design { earlier.history } else { earlier.history + [earlier.design] }
+}
 
 pub fn Workshop.new(design: Design) -> Workshop { Workshop { design, saved: design } }
 
@@ -50,6 +68,8 @@ pub fn Workshop.erase_letter(edit self) {
 
 // A word that's refused stays as it was typed, so that it can be mended or moved.
 pub fn Workshop.lay_word(edit self) {
+  claim @follows(old self)
+
   typed = @typed else return
   if typed.is_empty() { return @refuse("Type a word first.") }
   @change_to(@design.with_word(typed, @cursor) catch e { return @refuse(narration.bad_edit(e)) })
@@ -57,22 +77,34 @@ pub fn Workshop.lay_word(edit self) {
 }
 
 pub fn Workshop.remove_word(edit self) {
+  claim @follows(old self)
+
   edited = @design.without_word_at(@cursor) catch e { return @refuse(narration.bad_edit(e)) }
   if edited == @design { @refuse("There's no word here to remove.") } else { @change_to(edited) }
 }
 
 pub fn Workshop.place_traveler(edit self) {
+  claim @follows(old self)
+
   @change_to(@design.with_traveler(@cursor) catch e { return @refuse(narration.bad_edit(e)) })
 }
 
 pub fn Workshop.begin_draft(edit self, prose: Prose) {
+  claim @design == old @design
+
   (@draft, @note) = (Draft { prose, text: @design.text_of(prose) }, none)
 }
 
-pub fn Workshop.give_up_draft(edit self) { (@draft, @note) = (none, none) }
+pub fn Workshop.give_up_draft(edit self) {
+  claim @design == old @design
+
+  (@draft, @note) = (none, none)
+}
 
 // What the design couldn't take is refused now, so that it needn't be found and erased later.
 pub fn Workshop.add_to_draft(edit self, more: Str) {
+  claim @design == old @design
+
   draft = @draft else return
   text = draft.text + more
   _ = @design.with_prose(draft.prose, text) catch e { return @refuse(narration.bad_edit(e)) }
@@ -80,12 +112,18 @@ pub fn Workshop.add_to_draft(edit self, more: Str) {
 }
 
 pub fn Workshop.erase_from_draft(edit self) {
+  claim @design == old @design
+
   edit draft = @draft else return
   _ = draft.text.pop()
   @note = none
 }
 
 pub fn Workshop.keep_draft(edit self) {
+  // A verdict is worked out from the board alone.
+  claim identical(@design.board, old @design.board)
+  claim @follows(old self)
+
   Draft { prose, text } = @draft else return
   @change_to(@design.with_prose(prose, text) catch e { return @refuse(narration.bad_edit(e)) })
   @draft = none
@@ -97,6 +135,13 @@ fn Workshop.change_to(edit self, edited: Design) {
 }
 
 pub fn Workshop.undo(edit self) {
+  // It takes back the newest edit, and no other.
+  claim if (old @history).is_empty() {
+    @design == old @design and @history.is_empty()
+  } else {
+    @history + [@design] == old @history
+  }
+
   @design = @history.pop() else return @refuse("There's nothing to undo.")
   @note = none
 }

@@ -44,12 +44,13 @@ A verdict is `par N`, `no way` or `can't tell`, or else what's wrong with the fi
 | Arrows | Move the cursor |
 | Space | Begin a word. Type it, and Enter lays it, Backspace erases a letter, and Esc gives up |
 | x, @ | Remove the word under the cursor, or put the traveler there |
-| u | Undo an edit |
+| t, w | Edit the title, or the story. Type at its end, and Enter keeps it, Backspace erases a character, and Esc gives up |
+| u | Undo an edit of any kind |
 | p | Give the verdict, and play the scene if it has a par. Esc while walking comes back |
 | s | Save, whatever the verdict |
 | q | Quit, asking first if there's unsaved work |
 
-The workshop keeps a file's title, story and size. To change those, use a text editor.
+The workshop refuses a title or a story that a file couldn't have, and says why. It keeps a map's size. To change that, use a text editor.
 
 ### The limit on a search
 A search gives up after **3,500,000,000 units of work**, so a file gets the same verdict on any machine. src/work.stet says what each square walked and each move tried counts for. On an open 14 by 8 board with nine words, the limit comes to about 150,000 positions. Across 45 roomy boards, giving up took 2.5 to 4.8 seconds on the machine where it was set, and up to 360 MB. If a scene gets `can't tell`, give it fewer loose words or less room.
@@ -70,19 +71,21 @@ src/rules.stet states the rules a tile at a time, apart from the code that plays
 - **The solver's plan** can be played, ends in a shelter, and has the fewest moves of any. It says "no way" only when no plan of any length would win, and "can't tell" only once its work has reached the limit.
 - **Every scene that can be played** can be solved at its par, and in no fewer moves. That goes for the seven, for files and for the workshop's p.
 - **A hint** either says to undo, or is the beginning of a plan that wins. Its path starts under the traveler and joins up, and it names the word that's really pushed or sailed. It says "no way" only if there's none, and that it can't tell if there's a way only if a full search gives up. Taking back as many moves as it says leads to a board from which it will show a way. One fewer leads to a board that can't be won, unless the hint says that it can't tell.
-- **An edit** that's allowed adds the word, removes the word or moves the traveler as it was asked to, and changes nothing else. Which edits are refused is only tested.
+- **An edit** that's allowed adds the word, removes the word, moves the traveler or sets the title or the story as it was asked to, and changes nothing else. A title or a story is allowed exactly when it's printable ASCII of the right length. Which edits to the map are refused is only tested.
+- **Writing a title or a story** changes nothing in the design until it's kept, and never changes the map. The verdict comes from the map alone.
+- **The workshop's undo** brings back the design as it was just before the newest edit that's left, whatever its kind. Something that changes nothing isn't an edit.
 - **Files.** Only s in the workshop changes one, and with no arguments none is touched. That the text opens as exactly the design is checked on every save, before anything is written.
 
 An object's word is nothing but a place in the word list, so it can't be unlisted, and its behavior is always that entry's. The build fails if a word is listed twice.
 
-The proofs stop at the board, the game, the solver, a hint's data, the edits and the use of files, and don't cover the other keys or the screen. They're about calls that return, so they don't rule out a panic or an endless search. They take on trust each word's kind, the four directions, and the board that a scene's map is read as.
+The proofs stop at the board, the game, the solver, a hint's data, the edits and their undo, and the use of files, and don't cover the other keys or the screen. They're about calls that return, so they don't rule out a panic or an endless search. They take on trust each word's kind, the four directions, and the board that a scene's map is read as.
 
 ## What's only tested
 - That the solver answers at all. It's compared with a plain search on 3,000 small boards. How long it takes was measured by hand.
 - That one hint after another gets to shelter, without going in circles or losing the way, even where searches give up. For each position that a player can reach in the seven scenes, the solver answers well within its limit, and if there's a way, the hint leads one move nearer. That's tried from one of the squares that the traveler can walk between.
 - Which files are well-formed, what's said of the others, and the exit codes.
-- That an edit is refused just when a file couldn't hold it, that every design can be saved, and that a save that fails on a full disk or a forbidden file keeps the old one.
-- The workshop's undo, that playing leaves the design alone, and when q asks.
+- That an edit to the map is refused just when a file couldn't hold it, that every design can be saved, and that a save that fails on a full disk or a forbidden file keeps the old one.
+- That a title or a story is shown and kept just as it's typed, that playing leaves the design alone, and when q asks.
 - What a hint shows. A test player reads the arrows, the marked letter and the sentence from the screen, and each has to come true.
 - That every letter can be seen just once, even under a boat, the traveler or the cursor, that the traveler can always be seen, that the right squares are drawn hot, and that only a win at par earns a ★.
 - The kind of a word from each family, the directions, the reading of maps, and all else about the screen and the keys.

@@ -68,17 +68,21 @@ src/rules.stet states the rules a tile at a time, apart from the code that plays
 - **No legal move is refused,** whether it's a step or a shift. The list of places for a letter has every legal one, counting both sides of a double letter as one, and none of them moves another letter.
 - **A game** begins on the scene's own board with no moves made, and is won exactly when the traveler is in a shelter.
 - **Undo** brings back the board as it was just before the last move. Walking isn't counted as a move, and a refused action changes nothing.
-- **The solver's plan** can be played, ends in a shelter, and has the fewest moves of any. It says "no way" only when no plan of any length would win, and "can't tell" only once its work has reached the limit.
+- **The solver's plan** can be played, ends in a shelter, and has the fewest moves of any. It says "no way" only when no plan of any length would win, and "can't tell" only once its own count of its work has reached the limit.
 - **Every scene that can be played** can be solved at its par, and in no fewer moves. That goes for the seven, for files and for the workshop's p.
-- **A hint** either says to undo, or is the beginning of a plan that wins. Its path starts under the traveler and joins up, and it names the word that's really pushed or sailed. It says "no way" only if there's none, and that it can't tell if there's a way only if a full search gives up. Taking back as many moves as it says leads to a board from which it will show a way. One fewer leads to a board that can't be won, unless the hint says that it can't tell.
-- **An edit** that's allowed adds the word, removes the word, moves the traveler or sets the title or the story as it was asked to, and changes nothing else. A title or a story is allowed exactly when it's printable ASCII of the right length. Which edits to the map are refused is only tested.
+- **A hint that shows a move** is the beginning of a plan that wins. Its path starts under the traveler and joins up, and it names the word that's really pushed or sailed. That the move brings shelter nearer is only tested.
+- **Any other hint says to undo.** Taking back as many moves as it says leads to a board from which it will show a way. Unless it says that it can't tell, there's no way from here, and taking back one move fewer wouldn't do. It's unsure whether there's a way from here only when a full search has given up.
+- **An edit** that's allowed does just one thing: it adds a word, removes one, moves the traveler, or sets the title or the story. Nothing else changes. A title or a story is allowed exactly when it's printable ASCII of the right length. Which edits to the map are refused is only tested.
 - **Writing a title or a story** changes nothing in the design until it's kept, and never changes the map. The verdict comes from the map alone.
 - **The workshop's undo** brings back the design as it was just before the newest edit that's left, whatever its kind. Something that changes nothing isn't an edit.
-- **Files.** Only s in the workshop changes one, and with no arguments none is touched. That the text opens as exactly the design is checked on every save, before anything is written.
+- **Files.** Only s in the workshop changes one, and with no arguments none is touched. Every save first checks that its text would open as exactly the design.
 
 An object's word is nothing but a place in the word list, so it can't be unlisted, and its behavior is always that entry's. The build fails if a word is listed twice.
 
-The proofs stop at the board, the game, the solver, a hint's data, the edits and their undo, and the use of files, and don't cover the other keys or the screen. They're about calls that return, so they don't rule out a panic or an endless search. They take on trust each word's kind, the four directions, and the board that a scene's map is read as.
+All of these share three gaps:
+- The keys and the screen are only tested, apart from the rule that only s saves. So it isn't proved that a key asks for the right move or edit, with the letter, square or text that you chose, or that a board, a verdict or a hint is shown as it is.
+- The proofs don't rule out a panic or an endless search.
+- They take on trust each word's kind, the four directions, and the reading of a scene's map.
 
 ## What's only tested
 - That the solver answers at all. It's compared with a plain search on 3,000 small boards. How long it takes was measured by hand.

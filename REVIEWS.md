@@ -39,3 +39,35 @@ Two bugs, both in the workshop's keys. I saw no wrong move, par or hint, and no 
 - Saving through links, a dangling link, a 250-character name and a missing folder. Links and the file's mode are kept.
 - Pastes in the workshop, keys with Alt and Ctrl, keys typed during a search, and q on a terminal that shrank while a story was being written.
 - Not tried: a file or a folder that's forbidden, since I ran as root.
+
+## 2027-01-07, a second look, at 0b5f703
+One small bug, in how heat is drawn. I saw no wrong move, par or hint, and no panic. The code hasn't changed since the review above, so its two bugs are still open, and both matter more than this one.
+
+### Bugs
+**1. Water that's too hot to sail onto has no `^`, and looks just like water that isn't.**
+- Input: play the file below, and press Right five times, which launches the LOG and boards it. Then press Right again, to sail onto the C of OCEAN.
+- Right: the C, E, A and N each have a `^`. NOTES.md says "A square that's too hot to enter has a `^`", and excepts only a word that floats while it's on land, "since it's pushed and not entered". Water is entered, by sailing.
+- Seen: the last press is refused with "It's too hot to stand beside the burning FIRE.", but no square of the OCEAN has a `^`. The empty square beside the FIRE has one. The refusal is right, and nothing is lost.
+
+      Hot Water
+      I can sail.
+      ......Fire
+      @Log.Ocean
+      Hut.......
+
+### For the owner to decide
+- **Stone's letters may be invisible on a 16-color terminal.** With `TERM=xterm`, `screen` or `linux`, FENCE and its like are sent as bold black on bright black (`1;30;100`). Where bold is shown as bright, that's gray on the same gray. I saw the codes, but had no such terminal to look at. With `NO_COLOR=1` the letters are plain.
+- **A new scene's first s replaces a file that has appeared since.** I opened `--edit n.txt` with no such file, wrote The Ford there from outside, and pressed s. It said "Saved.", and The Ford was gone. Two workshops on one new name would do the same. It's the same choice as s overwriting changes, above.
+- **A signal, such as the SIGHUP of a closed terminal, loses unsaved work.** NOTES.md warns only of Ctrl-C.
+- **With Caps Lock on, S, U and Q do nothing in the workshop, and nothing says why.** Words are shown in capitals, so a designer may well have it on.
+
+### What I tried
+- 16,000 generated scenes of up to 14 by 8, with water, boats, fire and repeated words. A model of my own, in Python, could finish 15,500 of them, and agreed with `--check` on each.
+- 1,080 of those, at par 2 to 24, in the built program on a terminal. I wandered at random, and then followed the hints as the screen gave them, 12,500 in all, of which 46 said to undo. Every game reached shelter, and the letters, the count of moves and the ★ were right throughout. The UI library survives a panic and prints it at the end, so I looked there too.
+- 280 stories with odd spacing and long words, at four widths. Two lost their ends to a `…` at 81 columns, but one had a word of 79 characters and the other a run of 80 spaces, so I don't count them.
+- Saving when the file had been deleted or had become a folder, when its folder was replaced, to a pipe, and past a limit on file size. Each worked or said why not, and the failed write kept the old file. Saving parts a file from its hard links.
+- Keys behind the question at q, that question over the guide, Ctrl-Z in the middle of a story, terminals from 1 by 1 to 900 by 300, and a game of 3,000 moves.
+- Signals during a search. The program ends within about 5 seconds, and puts the terminal back.
+- 800 more boards that were made to be costly. None took over 2.2 seconds or 370 MB, and the workshop gives the memory back after each search.
+- File names that begin with a dash or aren't UTF-8, and a 3 GB file, which `--check` reads whole before refusing it.
+- Still not tried: a file or a folder that's forbidden, since I ran as root.

@@ -1,9 +1,10 @@
 // These tests run the real main on a simulated machine, which has a disk.
 import extra/tui
 import server/scenarios {
-  CommandResult, HostProcess, becomes_true, read_file, run_command, start_command,
+  CommandResult, HostProcess, becomes_true, read_file, run_command, start_command, wait,
 }
 import ./main
+import ./players { escape }
 import ./samples
 
 // Runs a test's commands on a simulated machine that has the sample files.
@@ -190,5 +191,37 @@ test "Ctrl-C ends the workshop without asking, even while a title is being writt
     press(workshop, "xt II", "The Ford II_")
     workshop.type_text("\x03")
     expect workshop.wait_for_exit(1s) == 130 and read_file("ford.txt") == samples.ford
+  })
+}
+
+// Types the keys, and returns the screen after a pause that's long enough to part an Esc from the
+// next key.
+fn screen_after(program: HostProcess, keys: Str) -> Text {
+  program.type_text(keys)
+  wait(100ms)
+  screen_of(program)
+}
+
+fn alt(key: Str) -> Text { escape + key }
+
+test "Alt-Backspace and Alt-B leave a story being written, and Esc gives it up" with scenarios {
+  with_samples(() => {
+    workshop = start_command("--edit ford.txt", has_terminal: true)
+    press(workshop, "w I see two cars", "cars_")
+    screen = screen_after(workshop, "{alt("\x7f")}{alt("b")}axes")
+    expect read_file("ford.txt") == samples.ford and screen.contains("[H]│ U │ T")
+    expect screen.contains("I need something that floats. I see two carsaxes_")
+    expect not screen_after(workshop, escape).contains("cars")
+    workshop.type_text("q")
+    expect workshop.wait_for_exit(1s) == 0
+  })
+}
+
+test "Alt-R doesn't restart a scene while a letter is being chosen" with scenarios {
+  with_samples(() => {
+    game = start_command("", has_terminal: true)
+    press(game, " r  ", "Moves 1")
+    screen = screen_after(game, " {alt("r")}")
+    expect screen.contains("choose a letter") and screen.contains("Moves 1")
   })
 }

@@ -4,7 +4,7 @@ import server/scenarios {
   CommandResult, HostProcess, becomes_true, read_file, run_command, start_command, wait,
 }
 import ./main
-import ./players { escape }
+import ./players { down, escape, left, right, up }
 import ./samples
 
 // Runs a test's commands on a simulated machine that has the sample files.
@@ -20,6 +20,7 @@ fn with_samples(commands: fn()) {
       ("typo.txt", samples.typo),
       ("shut.txt", samples.shut),
       ("hot.txt", samples.hot),
+      ("still.txt", samples.still),
       ("folder/empty.txt", ""),
     ],
     commands,
@@ -223,5 +224,43 @@ test "Alt-R doesn't restart a scene while a letter is being chosen" with scenari
     press(game, " r  ", "Moves 1")
     screen = screen_after(game, " {alt("r")}")
     expect screen.contains("choose a letter") and screen.contains("Moves 1")
+  })
+}
+
+// Each screen that has keys of its own, and how to reach it with something there to lose.
+table Screen | command: Str          | keys: Str {
+  walking    | "still.txt"           | " oo  "
+  guide      | "still.txt"           | "?"
+  choosing   | "still.txt"           | " oo   "
+  placing    | "still.txt"           | " oo "
+  won        | "still.txt still.txt" | " oo  \x1b[A\x1b[A"
+  design     | "--edit still.txt"    | "t II\r"
+  word       | "--edit still.txt"    | "x elm"
+  title      | "--edit still.txt"    | "t II"
+  story      | "--edit still.txt"    | "wOnce"
+  trial      | "--edit still.txt"    | "p oo  "
+  quitting   | "--edit still.txt"    | "xq"
+}
+
+fn Screen.open(self) -> HostProcess {
+  program = start_command(@command, has_terminal: true)
+  _ = screen_after(program, @keys)
+  program
+}
+
+test "a key that's pressed with Alt does nothing, on any screen" with scenarios {
+  set_time_limit(120s)
+  with_samples(() => {
+    program = each(Screen.all).open()
+    (screen, file) = (screen_of(program), read_file("still.txt"))
+    ascii = List.filled_by(128, code => "{Char(u8(code))}")
+    prefixed = (ascii + ["é", up, down, left, right]).map(key => alt(key))
+
+    // Some terminals put the Alt inside an arrow's sequence.
+    for key in prefixed + ["\x1b[1;3A", "\x1b[1;3B", "\x1b[1;3C", "\x1b[1;3D"] {
+      expect (key, screen_after(program, key)) == (key, screen)
+    }
+
+    expect program.exit_code() is none and read_file("still.txt") == file
   })
 }

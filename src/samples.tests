@@ -29,6 +29,9 @@ pub const yard = """
 
 pub const warm = "Warm\n\nFireSand\nOak.@Hut\n"
 
+// With no water or fire, its picture doesn't change as time passes.
+pub const still = "Still\n\nHut......\n..Bat.Oak\n@..Coat..\n"
+
 pub const dry = ford.replace("Coat", "Rock")
 pub const typo = ford.replace("Coat", "Colt")
 pub const shut = yard.replace(".Bed@.........", "Bed@..........")

@@ -17,6 +17,7 @@ None.
 11. Nothing but s in the workshop changes a file, and with no arguments no file is touched.
 12. Writing a title or a story never changes the map or the verdict.
 13. In the workshop, u takes back edits of every kind one at a time, the newest first.
+14. A key pressed with Alt never changes a game, a design, what's being typed or a file.
 
 ## Other rules that a player would notice
 ### Playing
@@ -35,6 +36,7 @@ None.
 - At a dead end, a hint says how many times to press u, which takes back one move each time. That's the fewest presses that will do, unless the hint says that it can't tell.
 - The screen waits while a hint or a verdict is searched for.
 - Every scene is open from the start.
+- With Alt, even Esc, Ctrl-C and Ctrl-Z do nothing, here or in the workshop.
 
 ### Scene files
 - A trailing line of nothing but spaces or tabs counts as blank. A space in the map, a blank line inside it and a byte order mark are mistakes. Spaces in the title and the story are kept.

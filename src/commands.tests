@@ -227,24 +227,24 @@ test "Alt-R doesn't restart a scene while a letter is being chosen" with scenari
   })
 }
 
-// Each screen that has keys of its own, and how to reach it with something there to lose.
-table Screen | command: Str          | keys: Str {
-  walking    | "still.txt"           | " oo  "
-  guide      | "still.txt"           | "?"
-  choosing   | "still.txt"           | " oo   "
-  placing    | "still.txt"           | " oo "
-  won        | "still.txt still.txt" | " oo  \x1b[A\x1b[A"
-  design     | "--edit still.txt"    | "t II\r"
-  word       | "--edit still.txt"    | "x elm"
-  title      | "--edit still.txt"    | "t II"
-  story      | "--edit still.txt"    | "wOnce"
-  trial      | "--edit still.txt"    | "p oo  "
-  quitting   | "--edit still.txt"    | "xq"
+// Each screen that has keys of its own, how to reach it with something to lose, and what it shows.
+table Screen | command: Str          | keys: Str           | sign: Str {
+  walking    | "still.txt"           | " oo  "             | "walk and push"
+  guide      | "still.txt"           | "?"                 | "scroll"
+  choosing   | "still.txt"           | " oo   "            | "lift it"
+  placing    | "still.txt"           | " oo "              | "put it here"
+  won        | "still.txt still.txt" | " oo  \x1b[A\x1b[A" | "go on to"
+  design     | "--edit still.txt"    | "t II\r"            | "Still II"
+  word       | "--edit still.txt"    | "x elm"             | "ELM_"
+  title      | "--edit still.txt"    | "t II"              | "II_"
+  story      | "--edit still.txt"    | "wOnce"             | "Once_"
+  trial      | "--edit still.txt"    | "p oo  "            | "Moves 1"
+  quitting   | "--edit still.txt"    | "xq"                | "Quit without"
 }
 
 fn Screen.open(self) -> HostProcess {
   program = start_command(@command, has_terminal: true)
-  _ = screen_after(program, @keys)
+  press(program, @keys, @sign)
   program
 }
 

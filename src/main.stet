@@ -9,6 +9,7 @@ import terminal
 import extra/term_ui as ui
 import ./app { App }
 import ./built_in
+import ./keyboard { Keyboard }
 import ./scene_files
 import ./scenes { Scene }
 import ./view
@@ -37,8 +38,8 @@ claim never uses scene_files.save except [workshop_view.designing_keys]
 // How long the program has to finish after a signal such as SIGTERM.
 const time_to_stop = 5s
 
-// Esc and a quick second key are two keys, since the game has no use for Alt.
-const screen_options = ui.Options { uses_mouse: false, uses_alt: false }
+// No key uses Alt, but it has to be recognized, or it would act as Esc and then the key.
+const screen_options = ui.Options { uses_mouse: false, uses_alt: true }
 
 // Takes over the terminal, runs the view until it ends, and then puts the terminal back. Returns
 // the exit code.
@@ -47,7 +48,7 @@ fn run_on_screen<S: Copy + Owned>(
   show: concurrent fn(edit S, edit ui.ViewProvider),
 ) -> u8 {
   (ending, received) = terminal.full_screen(time_to_stop, screen => with ScreenIo = screen.io() {
-    ui.run(edit state, screen_options, show)
+    with ScreenIo = Keyboard {} { ui.run(edit state, screen_options, show) }
   }) catch e {
     return io.report(1, "one-letter: can't use the terminal: {e}")
   }

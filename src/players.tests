@@ -23,7 +23,7 @@ pub data Player { app: App, session: ui.Session = ui.Session.new((80, 24)) }
 
 pub fn Player.new() -> Player { Player { app: App.new(built_in.all_scenes()) } }
 
-// Returns the text on the screen after these keys are typed.
+// Returns the text on the screen after these keys are typed, as if with a pause after each Esc.
 pub fn Player.press(edit self, keys: Str) -> Text {
   @session.send_keys(keys, uses_alt: false)
   @session.render((edit provider) => with ui.View = edit provider { view.show(edit @app) }).text()

@@ -15,7 +15,7 @@ data Designer { shop: Workshop, session: ui.Session = ui.Session.new((80, 24)) }
 
 fn designer_of(file: Str) -> Designer { Designer { shop: Workshop.new(design(file)) } }
 
-// Returns the text on the screen after these keys are typed.
+// Returns the text on the screen after these keys are typed, as if with a pause after each Esc.
 fn Designer.press(edit self, keys: Str) -> Text {
   @session.send_keys(keys, uses_alt: false)
   @session

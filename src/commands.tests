@@ -264,3 +264,10 @@ test "a key that's pressed with Alt does nothing, on any screen" with scenarios 
     expect program.exit_code() is none and read_file("still.txt") == file
   })
 }
+
+test "Ctrl-H erases the last character of a story" with scenarios {
+  with_samples(() => {
+    workshop = start_command("--edit ford.txt", has_terminal: true)
+    press(workshop, "w I see two carsaxes\x08", "I see two carsaxe_")
+  })
+}

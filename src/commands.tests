@@ -271,3 +271,10 @@ test "Ctrl-H erases the last character of a story" with scenarios {
     press(workshop, "w I see two carsaxes\x08", "I see two carsaxe_")
   })
 }
+
+test "Ctrl-H does what Backspace does, on every screen" with scenarios {
+  with_samples(() => {
+    screen = each(Screen.all)
+    expect screen_after(screen.open(), "\x08") == screen_after(screen.open(), "\x7f")
+  })
+}

@@ -19,7 +19,7 @@ It needs a UTF-8 terminal of at least 80 by 24. Colors help, but it can be playe
 
 For a first move, press Space, r, Space, Space.
 
-A key that's pressed with Alt does nothing, on any screen. A terminal sends Alt as an Esc just before the key, so an Esc that's followed at once by another key, within about 50 ms, counts as Alt, and both are ignored. Keys that are typed during a search are read together when it ends, so the same goes for an Esc among those.
+On every screen, Ctrl-H does what Backspace does, and a key that's pressed with Alt does nothing. A terminal sends Alt as an Esc just before the key, so an Esc that's followed at once by another key, within about 50 ms, counts as Alt, and both are ignored. Keys that are typed during a search are read together when it ends, so the same goes for an Esc among those.
 
 Each word in the list blocks, slides, rolls, floats, burns or kindles, or is water, ground or shelter. A word shrinks and grows at its right end. A shift, a push and a square of sailing are one move each, and walking is free. Par is the fewest moves possible, and earns a ★.
 

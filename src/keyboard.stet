@@ -2,6 +2,8 @@
 import screen_io { ScreenIo }
 
 const escape: u8 = 0x1b
+const ctrl_h: u8 = 0x08  // Some terminals send this for Backspace.
+const backspace: u8 = 0x7f
 
 // This is how kitty's protocol sends it, which can't be taken for Esc.
 const alt_escape = "\x1b[27;3u"
@@ -29,7 +31,7 @@ fn mended(typed: [u8]) -> List<u8> {
     } else {
       // A key such as an arrow has an Esc of its own, after the one for Alt.
       keys.grow_by(min(escapes, if byte is '[' | 'O' { 2 } else { 1 }), escape)
-      keys.push(byte)
+      keys.push(if byte == ctrl_h { backspace } else { byte })
       escapes = 0
     }
   }

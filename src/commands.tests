@@ -1,7 +1,8 @@
 // These tests run the real main on a simulated machine, which has a disk.
 import extra/tui
 import server/scenarios {
-  CommandResult, HostProcess, becomes_true, read_file, run_command, start_command, wait,
+  CommandResult, HostProcess, becomes_true, read_file, remove_file, run_command, start_command,
+  wait, write_file,
 }
 import ./main
 import ./players { down, escape, left, right, up }
@@ -276,5 +277,37 @@ test "Ctrl-H does what Backspace does, on every screen" with scenarios {
   with_samples(() => {
     screen = each(Screen.all)
     expect screen_after(screen.open(), "\x08") == screen_after(screen.open(), "\x7f")
+  })
+}
+
+test "s asks before it replaces a row that was added elsewhere" with scenarios {
+  with_samples(() => {
+    longer = "{samples.ford}.........\n"
+    workshop = start_command("--edit ford.txt", has_terminal: true)
+    press(workshop, "x", "Workshop")
+    write_file("ford.txt", longer)
+    asking = screen_after(workshop, "ss")
+    expect read_file("ford.txt") == longer and asking.contains("Replace the file?")
+    press(workshop, "nq", "Quit without saving?")
+    expect read_file("ford.txt") == longer
+
+    press(workshop, "nsy", "Saved.")
+    expect read_file("ford.txt") == samples.ford.replace("Hut", "...")
+    expect screen_after(workshop, "us").contains("Saved.") and read_file("ford.txt") == samples.ford
+  })
+}
+
+test "a new scene's s asks about a file that has appeared, until that's deleted" with scenarios {
+  with_samples(() => {
+    workshop = start_command("--edit new.txt", has_terminal: true)
+    press(workshop, "", "Untitled")
+    write_file("new.txt", samples.ford)
+    press(workshop, "s", "Replace the file?")
+    expect not screen_after(workshop, escape).contains("Replace the file?")
+    expect read_file("new.txt") == samples.ford
+
+    remove_file("new.txt")
+    press(workshop, "s", "Saved.")
+    expect read_file("new.txt") == "Untitled\n\n{"..............\n".repeat(7)}@.............\n"
   })
 }

@@ -1,3 +1,4 @@
+import file_details
 import io
 import random
 import system { FakeDisk }
@@ -176,6 +177,56 @@ test "under any keys, only s writes the file, which then opens as the design" {
       expect Fs.files == before
     }
   }
+}
+
+// The bytes that another program may leave in the file. Two of them open as the same design.
+const other_contents: List<Text> = [ford, "{ford}\n", dry, "", "not a scene"]
+
+fn scene_file() -> Text? { Fs.files.get("scene.txt").map(bytes => bytes.utf8_lossy()) }
+
+test "whatever others do to the file, s asks just when it would replace what it hasn't seen" {
+  io.save("scene.txt", ford)
+  var designer = designer_of(ford), rng = random.new(each(1, 2, 3))
+  var seen = scene_file(), is_asking = false, replaced = 0
+  for _ in 0..300 {
+    match rng.below(10) {
+      0 => io.remove("scene.txt")
+      1 => io.save("scene.txt", seen else "")
+      2 | 3 => io.save("scene.txt", other_contents[rng.below(other_contents.size)])
+      else => {}
+    }
+
+    keys = ["x", "u", "s", "s", "y", "n", escape, enter]
+    (key, found) = (keys[rng.below(keys.size)], scene_file())
+    is_unseen = found is not none and found != seen
+    saves = if is_asking { key == "y" } else { key == "s" and not is_unseen }
+    is_asking = if is_asking { not ["y", "n", escape].has(key) } else { key == "s" and is_unseen }
+
+    screen = designer.press(key)
+    if saves {
+      expect scene_file() == designer.shop.design.file_text() and speech(screen) == "Saved."
+      seen = scene_file()
+      if is_unseen { replaced += 1 }
+    } else {
+      expect scene_file() == found
+    }
+
+    expect screen.contains("Replace the file?") == is_asking
+  }
+
+  expect replaced > 0
+}
+
+test "a file that can't be read is left alone, though it could be written" {
+  var designer = designer_of(ford)
+  io.save("scene.txt", dry)
+  (first, last) = each(("x", "s"), ("xs", "y"))
+  _ = designer.press(first)
+  file_details.chmod("scene.txt", 0o200)
+  refused = designer.press(last)
+  expect scene_file() == dry
+  expect speech(refused) == "I couldn't save: the file can't be read: permission denied."
+  expect designer.press("q").contains("Quit without saving?")
 }
 
 test "a scene with no way is mended, played, saved, and brought back by undo" {

@@ -14,7 +14,7 @@ None.
 8. A par is the fewest moves, and "no way" means that there's none. A search that gives up says "can't tell".
 9. A search is limited by work and not by time, so a file gets the same verdict everywhere, the workshop included.
 10. A saved scene opens as exactly the scene that was designed.
-11. Nothing but s in the workshop changes a file, and with no arguments no file is touched.
+11. Only s in the workshop, or y at its question, changes a file, and contents that s finds changed are never replaced without that y. With no arguments no file is touched.
 12. Writing a title or a story never changes the map or the verdict.
 13. In the workshop, u takes back edits of every kind one at a time, the newest first.
 14. A key pressed with Alt never changes a game, a design, what's being typed or a file.
@@ -54,5 +54,7 @@ None.
 - Work is unsaved when the design differs from the one that was opened or last saved, so an edit that's undone isn't. A new file isn't made until s is pressed.
 - When q asks, y quits, and n or Esc goes back. Ctrl-C ends the program at once, without asking.
 - If the terminal becomes too small while a title or a story is being written, q is the only key, and it counts what's been written as unsaved work.
-- s writes Unix line ends, and no trailing blank lines. It replaces the file whole, without looking for changes that another program has made since it was opened.
-- If a failing disk reports its error only after the file has been replaced, s says that it couldn't save, though the file may have the new scene.
+- s writes Unix line ends, and no trailing blank lines. It replaces the file whole.
+- s compares a file's bytes, so it asks even if only the line ends or blank lines have changed. After n or Esc, the next s asks again. While it's asking, even q does nothing.
+- y replaces whatever the file has by then, even if it has changed again since the question, unless it can no longer be read.
+- If a failing disk reports its error only after the file has been replaced, s says that it couldn't save, though the file may have the new scene. If it has, the next s asks before replacing it.

@@ -49,10 +49,12 @@ A verdict is `par N`, `no way` or `can't tell`, or else what's wrong with the fi
 | t, w | Edit the title, or the story. Type at its end, and Enter keeps it, Backspace erases a character, and Esc gives up |
 | u | Undo an edit of any kind |
 | p | Give the verdict, and play the scene if it has a par. Esc while walking comes back |
-| s | Save, whatever the verdict |
+| s | Save, whatever the verdict, asking first if the file has changed elsewhere |
 | q | Quit, asking first if there's unsaved work |
 
 The workshop refuses a title or a story that a file couldn't have, and says why. It keeps a map's size. To change that, use a text editor.
+
+If the file's contents aren't what the workshop last read or wrote, or a file has appeared where there was none, s writes nothing yet and asks. Only y replaces the file, and n or Esc goes back. A file that has been deleted is saved without asking, and one that can't be read is left alone. **A change that's made during the save itself can be missed,** and lost, if it comes between s's last look at the file and its replacing it.
 
 ### The limit on a search
 A search gives up after **3,500,000,000 units of work**, so a file gets the same verdict on any machine. src/work.stet says what each square walked and each move tried counts for. On an open 14 by 8 board with nine words, the limit comes to about 150,000 positions. Across 45 roomy boards, giving up took 2.5 to 4.8 seconds on the machine where it was set, and up to 360 MB. If a scene gets `can't tell`, give it fewer loose words or less room.

@@ -10,7 +10,7 @@ import extra/term_ui as ui
 import ./app { App }
 import ./built_in
 import ./keyboard { Keyboard }
-import ./scene_files
+import ./scene_files { SceneFile }
 import ./scenes { Scene }
 import ./view
 import ./workshop { Workshop }
@@ -32,8 +32,9 @@ const max_scenes = 7
 Options is cli.Cli { files as "FILE", workshop as "--edit FILE" }
 
 // Only a save changes a file, and only the workshop's keys can ask for one.
-claim never uses files except [files.read, scene_files.save]
-claim never uses scene_files.save except [workshop_view.designing_keys]
+claim never uses files except [files.read, SceneFile.save, SceneFile.replace]
+claim never uses SceneFile.save except [workshop_view.designing_keys]
+claim never uses SceneFile.replace except [workshop_view.replacing_keys]
 
 // How long the program has to finish after a signal such as SIGTERM.
 const time_to_stop = 5s
@@ -106,13 +107,13 @@ fn play(files: [cli.File]) -> u8 {
 }
 
 fn open_workshop(file: cli.File) -> u8 {
-  path = file.path()
-  design = scene_files.load_or_begin(path) catch complaint {
+  (design, opened) = scene_files.load_or_begin(file.path()) catch complaint {
     io.print_error(line_about(file, complaint.text))
     return 1
   }
 
-  run_on_screen(Workshop.new(design), (edit draft, edit provider) => with ui.View = edit provider {
-    workshop_view.show(edit draft, path)
+  state = (Workshop.new(design), opened)
+  run_on_screen(state, (edit draft, edit provider) => with ui.View = edit provider {
+    workshop_view.show(edit draft.0, edit draft.1)
   })
 }

@@ -10,6 +10,9 @@ import ./words { Word }
 // A title or a story that's being written. It isn't part of the design until it's kept.
 pub data Draft { prose: Prose, text: Text }
 
+// What has to be answered before anything else can be done.
+pub type Question = quit | replace
+
 pub type Workshop {
   pub readonly design: Design,
   // The design as it was opened or last saved.
@@ -23,7 +26,7 @@ pub type Workshop {
   pub readonly note: Note? = none,
   // The design being played. It has a board of its own, so the play can't touch the design.
   pub trial: App? = none,
-  pub is_asking_to_quit: Bool = false,
+  pub question: Question? = none,
 }
   // Whatever changes the design either adds one step to the history or takes the newest back, and
   // nothing else touches the history.
@@ -162,6 +165,9 @@ pub fn Workshop.has_unsaved_work(self) -> Bool {
 pub fn Workshop.mark_saved(edit self) {
   (@saved, @note) = (@design, Note { text: "Saved.", tone: :triumph })
 }
+
+// An earlier "Saved." mustn't be taken for this save's.
+pub fn Workshop.ask_to_replace(edit self) { (@question, @note) = (:replace, none) }
 
 pub fn Workshop.refuse(edit self, text: Str) { @note = Note { text, tone: :refusal } }
 

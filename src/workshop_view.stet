@@ -3,25 +3,26 @@ import extra/term_ui as ui
 import extra/tui { Frame, Run, Style }
 import ./app { Note }
 import ./landscape
-import ./scene_files
+import ./scene_files { NotSaved, SceneFile }
 import ./view { key_row }
 import ./workshop { Draft, Workshop }
 
 // This runs again after every key or timer, so it changes the state only inside a handler.
-pub fn show(edit shop: Workshop, path: Path) {
+pub fn show(edit shop: Workshop, edit file: SceneFile) {
   view.centered(() => if shop.trial is not none {
     trial_page(edit shop)
   } else if shop.draft is not none {
     writing_page(edit shop)
   } else {
-    design_page(edit shop, path)
+    design_page(edit shop, edit file)
   })
 
   if ui.is_pressed(:char('q')) {
-    if shop.has_unsaved_work() { shop.is_asking_to_quit = true } else { ui.quit() }
+    if shop.has_unsaved_work() { shop.question = :quit } else { ui.quit() }
   }
 
-  if shop.is_asking_to_quit { quit_dialog(edit shop) }
+  if shop.question == :quit { quit_dialog(edit shop) }
+  if shop.question == :replace { replace_dialog(edit shop, edit file) }
 }
 
 fn quit_dialog(edit shop: Workshop) {
@@ -29,9 +30,30 @@ fn quit_dialog(edit shop: Workshop) {
     ui.text("The design has unsaved changes.")
     key_row([("y", "quit and lose them"), ("n or Esc", "go back")])
     if ui.is_pressed(:char('y')) { ui.quit() }
-    if ui.is_pressed(:char('n')) or ui.is_pressed(:escape) { shop.is_asking_to_quit = false }
+    if is_declined() { shop.question = none }
   })
 }
+
+fn replace_dialog(edit shop: Workshop, edit file: SceneFile) {
+  ui.dialog("replace", "Replace the file?", () => {
+    ui.text("The file has been changed or created elsewhere, so nothing has been written yet.")
+    replacing_keys(edit shop, edit file)
+  })
+}
+
+fn replacing_keys(edit shop: Workshop, edit file: SceneFile) {
+  claim before SceneFile.replace(_, _) { last ui.is_pressed(:char('y'), _, _) returned true }
+
+  key_row([("y", "replace it"), ("n or Esc", "go back")])
+  if is_declined() { shop.question = none }
+  if ui.is_pressed(:char('y')) {
+    shop.question = none
+    file.replace(shop.design) catch reason { return report_not_saved(edit shop, reason) }
+    shop.mark_saved()
+  }
+}
+
+fn is_declined() -> Bool { ui.is_pressed(:char('n')) or ui.is_pressed(:escape) }
 
 fn trial_page(edit shop: Workshop) {
   edit trial = shop.trial else return
@@ -41,7 +63,7 @@ fn trial_page(edit shop: Workshop) {
   if ui.is_pressed(:escape) { shop.trial = none }
 }
 
-fn design_page(edit shop: Workshop, path: Path) {
+fn design_page(edit shop: Workshop, edit file: SceneFile) {
   view.heading(shop.design.title, "Workshop")
   view.board_row(
     (edit frame, beat) => draw_board(edit frame, shop, beat),
@@ -53,7 +75,7 @@ fn design_page(edit shop: Workshop, path: Path) {
   view.speech(shop.note else Note { text: shop.design.story })
 
   if view.pressed_arrow() is some(direction) { shop.go(direction) }
-  if shop.typed is none { designing_keys(edit shop, path) } else { typing_keys(edit shop) }
+  if shop.typed is none { designing_keys(edit shop, edit file) } else { typing_keys(edit shop) }
 }
 
 fn draw_board(edit frame: Frame, shop: Workshop, beat: Int) {
@@ -83,11 +105,8 @@ fn suggestion_panel(typed: Str) {
   if matches.size > shown.size { ui.label("and {matches.size - shown.size} more") }
 }
 
-fn designing_keys(edit shop: Workshop, path: Path) {
-  // It saves only to the file that's open, and only when s is pressed.
-  claim before scene_files.save(target, _) {
-    identical(target, path) and last ui.is_pressed(:char('s'), _, _) returned true
-  }
+fn designing_keys(edit shop: Workshop, edit file: SceneFile) {
+  claim before SceneFile.save(_, _) { last ui.is_pressed(:char('s'), _, _) returned true }
 
   key_row([
     ("Arrows", "move"),
@@ -110,12 +129,20 @@ fn designing_keys(edit shop: Workshop, path: Path) {
   if ui.is_pressed(:char('w')) { shop.begin_draft(:story) }
   if ui.is_pressed(:char('u')) { shop.undo() }
   if ui.is_pressed(:char('p')) { shop.try_out() }
-  if ui.is_pressed(:char('s')) { save(edit shop, path) }
+  if ui.is_pressed(:char('s')) { save(edit shop, edit file) }
 }
 
-fn save(edit shop: Workshop, path: Path) {
-  scene_files.save(path, shop.design) catch e { return shop.refuse("I couldn't save: {e.reason}.") }
+fn save(edit shop: Workshop, edit file: SceneFile) {
+  file.save(shop.design) catch reason { return report_not_saved(edit shop, reason) }
   shop.mark_saved()
+}
+
+fn report_not_saved(edit shop: Workshop, reason: NotSaved) {
+  match reason {
+    :changed => shop.ask_to_replace()
+    :unreadable(cause) => shop.refuse("I couldn't save: the file can't be read: {cause}.")
+    :unwritable(cause) => shop.refuse("I couldn't save: {cause}.")
+  }
 }
 
 fn typing_keys(edit shop: Workshop) {

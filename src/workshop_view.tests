@@ -12,20 +12,22 @@ with Fs, Disk, FileInfo, FileControl = FakeDisk.new()
 const enter = "\r"
 const backspace = "\x7f"
 
-data Designer { shop: Workshop, session: ui.Session = ui.Session.new((80, 24)) }
+data Designer { shop: Workshop, file: SceneFile, session: ui.Session = ui.Session.new((80, 24)) }
 
-fn designer_of(file: Str) -> Designer { Designer { shop: Workshop.new(design(file)) } }
+fn designer_of(file: Str) -> Designer {
+  Designer { shop: Workshop.new(design(file)), file: scene_files.load_or_begin("scene.txt").1 }
+}
 
 // Returns the text on the screen after these keys are typed, as if with a pause after each Esc.
 fn Designer.press(edit self, keys: Str) -> Text {
   @session.send_keys(keys, uses_alt: false)
   @session
-    .render((edit provider) => with ui.View = edit provider { show(edit @shop, "scene.txt") })
+    .render((edit provider) => with ui.View = edit provider { show(edit @shop, edit @file) })
     .text()
 }
 
 test "a word is typed with suggestions, and laid only once it's listed" {
-  var designer = Designer { shop: Workshop.new(Design.untitled()) }
+  var designer = designer_of(Design.untitled().file_text())
   first = designer.press("")
   expect first.contains("Untitled") and first.contains("@ put the traveler here")
 
@@ -129,8 +131,8 @@ test "q asks even if the terminal has become too small for the workshop" {
 
 test "a save that fails says so, and keeps the design and the old file" {
   io.save("scene.txt", ford)
-  if each(true, false) { Fs.free_bytes = 0 } else { Fs.denied = ["scene.txt"] }
   var designer = designer_of(ford)
+  if each(true, false) { Fs.free_bytes = 0 } else { Fs.denied = ["scene.txt"] }
   expect speech(designer.press("xs")).starts_with("I couldn't save: ")
   expect designer.shop.design == design(ford.replace("Hut", "..."))
   expect Fs.files.keys() == ["scene.txt"] and Fs.files["scene.txt"] == ford.bytes
@@ -139,9 +141,11 @@ test "a save that fails says so, and keeps the design and the old file" {
 
 test "whenever the power fails during a save, the file is the old scene or the new one" {
   io.save("scene.txt", ford)
-  Disk.power_loss_after = each(0..8)
   var designer = designer_of(ford)
+  changes = each(0..=12)
+  Disk.power_loss_after = changes
   is_saved = speech(designer.press("xs")) == "Saved."
+  expect is_saved or changes < 12  // The choices have to reach the end of the save.
   Disk.restart(each(0..10))
   file = io.read_text("scene.txt")
   expect file == ford.replace("Hut", "...") or (file == ford and not is_saved)
@@ -172,7 +176,7 @@ test "under any keys, only s writes the file, which then opens as the design" {
     if key == "qn" and not designer.shop.has_unsaved_work() { continue }
     expect not designer.press(key).contains("…")
     if key == "s" {
-      expect scene_files.load_or_begin("scene.txt") == designer.shop.design
+      expect scene_files.load_or_begin("scene.txt").0 == designer.shop.design
     } else {
       expect Fs.files == before
     }
@@ -225,8 +229,42 @@ test "a file that can't be read is left alone, though it could be written" {
   file_details.chmod("scene.txt", 0o200)
   refused = designer.press(last)
   expect scene_file() == dry
-  expect speech(refused) == "I couldn't save: the file can't be read: permission denied."
+  expect speech(refused) == "I couldn't save: the file can't be read: access is denied."
   expect designer.press("q").contains("Quit without saving?")
+}
+
+test "while s is asking, only its answers do anything, and going back loses nothing" {
+  var designer = designer_of(ford)
+  before = designer.press("x")
+  io.save("scene.txt", dry)
+  asking = designer.press("s")
+  expect designer.press("sqYxuptw@ {enter}{down}") == asking and not designer.session.has_quit()
+  expect designer.press(each("n", escape)) == before and scene_file() == dry
+  expect designer.press("q").contains("Quit without saving?")
+  _ = designer.press("nu")
+  expect designer.shop.design == design(ford)
+}
+
+test "a save that's declined doesn't leave the last one's word on the screen" {
+  var designer = designer_of(ford)
+  expect speech(designer.press("s")) == "Saved."
+  io.save("scene.txt", dry)
+  for key in ["s", "n"] { expect not designer.press(key).contains("Saved.") }
+}
+
+test "s doesn't wait to read a pipe that has taken the file's name" {
+  var designer = designer_of(ford)
+  file_details.make_pipe("scene.txt", 0o600)
+  expect speech(designer.press("s")).contains("the file can't be read: it's a pipe")
+}
+
+test "a new file gets the usual permissions, and an old one keeps its own" {
+  var designer = designer_of(ford)
+  _ = designer.press("s")
+  expect file_details.metadata("scene.txt", follow: true)?.mode == 0o644
+  file_details.chmod("scene.txt", 0o600)
+  expect speech(designer.press("xs")) == "Saved."
+  expect file_details.metadata("scene.txt", follow: true)?.mode == 0o600
 }
 
 test "a scene with no way is mended, played, saved, and brought back by undo" {
@@ -348,7 +386,7 @@ test "p plays with the new title and story, and there t and w do nothing" {
 }
 
 test "t and w are just letters in a word for the board" {
-  var designer = Designer { shop: Workshop.new(Design.untitled()) }
+  var designer = designer_of(Design.untitled().file_text())
   screen = designer.press(" tower{enter}")
   expect title_seen(screen) == "Untitled" and speech(screen) == ""
   expect designer.shop.design == Design.untitled().with_word("TOWER", Square { column: 0, row: 0 })

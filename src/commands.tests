@@ -311,3 +311,13 @@ test "a new scene's s asks about a file that has appeared, until that's deleted"
     expect read_file("new.txt") == "Untitled\n\n{"..............\n".repeat(7)}@.............\n"
   })
 }
+
+test "thirty presses of p cost one search, which the screen announces" with scenarios {
+  set_time_limit(120s)  // That's several times what one search takes, and far less than thirty.
+  with_samples(() => {
+    workshop = start_command("--edit shut.txt", has_terminal: true)
+    workshop.type_text("{"p".repeat(30)}\x03")
+    expect workshop.wait_for_exit(1s) == 130
+    expect workshop.terminal_output().count("Searching") == 1
+  })
+}

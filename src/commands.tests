@@ -1,4 +1,5 @@
 // These tests run the real main on a simulated machine, which has a disk.
+import random
 import extra/tui
 import server/scenarios {
   CommandResult, HostProcess, becomes_true, read_file, remove_file, run_command, start_command,
@@ -319,5 +320,33 @@ test "thirty presses of p cost one search, which the screen announces" with scen
     workshop.type_text("{"p".repeat(30)}\x03")
     expect workshop.wait_for_exit(1s) == 130
     expect workshop.terminal_output().count("Searching") == 1
+  })
+}
+
+fn saved_map(path: Str) -> Text {
+  file = read_file(path) else panic("{path} is missing")
+  file.lines()[2..].join("\n")
+}
+
+test "after any edits p agrees with --check, and searches just if the map differs" with scenarios {
+  set_time_limit(120s)
+  edits = ["", "x", "u", "u", "@", " hut\r", "tI\r", "w!\r", up, down, down, right]
+  with_samples(() => {
+    workshop = start_command("--edit ford.txt", has_terminal: true)
+    var rng = random.new(each(1, 2)), searched = "", searches = 0, verdicts = Set<Text>()
+    for _ in 0..40 {
+      _ = screen_after(workshop, edits[rng.below(edits.size)] + escape)
+      screen = screen_after(workshop, "spp")
+      if saved_map("ford.txt") != searched { searches += 1 }
+      searched = saved_map("ford.txt")
+      expect workshop.terminal_output().count("Searching") == searches
+
+      verdict = "{run_command("--check ford.txt").stdout.trim().trim_prefix("ford.txt: ")}"
+      expect screen.lower_ascii().contains(verdict)
+      verdicts.add(verdict)
+      _ = screen_after(workshop, escape)
+    }
+
+    expect verdicts.size > 1
   })
 }

@@ -18,6 +18,7 @@ None.
 12. Writing a title or a story never changes the map or the verdict.
 13. In the workshop, u takes back edits of every kind one at a time, the newest first.
 14. A key pressed with Alt never changes a game, a design, what's being typed or a file.
+15. A verdict is always that of the design as it now stands, and the same as `--check` gives.
 
 ## Other rules that a player would notice
 ### Playing
@@ -34,7 +35,7 @@ None.
 - Stars last until the program ends, and q quits the game without asking.
 - While a letter is being chosen, every letter key jumps, so h, u, r and q don't do their usual jobs until Esc is pressed.
 - At a dead end, a hint says how many times to press u, which takes back one move each time. That's the fewest presses that will do, unless the hint says that it can't tell.
-- The screen waits while a hint or a verdict is searched for.
+- The screen waits while a hint or a verdict is searched for. Keys that are pressed meanwhile, even Ctrl-C, take effect in order once that search has ended.
 - Every scene is open from the start.
 - With Alt, even Esc, Ctrl-C and Ctrl-Z do nothing, here or in the workshop.
 
@@ -51,8 +52,9 @@ None.
 - A title or a story is held to what a file can have. A character that isn't printable ASCII, or is one too many, is refused as it's typed, and Enter refuses an empty title. Each refusal says why, and the writing goes on. Spaces are kept, even in a title that has nothing else.
 - What's being written shows below the board in full rows, which may break inside a word, so that every space can be seen.
 - Text that's pasted into a title or a story goes in whole, or is refused whole.
+- Only the last search's verdict is kept, so going back to an earlier map after p on another costs a new search.
 - Work is unsaved when the design differs from the one that was opened or last saved, so an edit that's undone isn't. A new file isn't made until s is pressed.
-- When q asks, y quits, and n or Esc goes back. Ctrl-C ends the program at once, without asking.
+- When q asks, y quits, and n or Esc goes back. Ctrl-C ends the program without asking, but waits for a search that's under way.
 - If the terminal becomes too small while a title or a story is being written, q is the only key, and it counts what's been written as unsaved work.
 - s writes Unix line ends, and no trailing blank lines. It replaces the file whole.
 - s compares a file's bytes, so it asks even if only the line ends or blank lines have changed. After n or Esc, the next s asks again. While it's asking, even q does nothing.

@@ -59,6 +59,8 @@ If the file's contents aren't what the workshop last read or wrote, or a file ha
 ### The limit on a search
 A search gives up after **3,500,000,000 units of work**, so a file gets the same verdict on any machine. src/work.stet says what each square walked and each move tried counts for. On an open 14 by 8 board with nine words, the limit comes to about 150,000 positions. Across 45 roomy boards, giving up took 2.5 to 4.8 seconds on the machine where it was set, and up to 360 MB. If a scene gets `can't tell`, give it fewer loose words or less room.
 
+The workshop says when it's searching, and keys wait for that one search, even Ctrl-C. While the map and the traveler's square stay as they are, p then gives the same verdict at once.
+
 A hint gets an eighth more in all, since it may search earlier boards too. If it can't tell, it says how many times to press u to reach a board from which it knows the way. It keeps each way that it finds, so following it never depends on another search.
 
 ## What's proved

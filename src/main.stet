@@ -46,10 +46,16 @@ const screen_options = ui.Options { uses_mouse: false, uses_alt: true }
 // the exit code.
 fn run_on_screen<S: Copy + Owned>(
   take state: S,
-  show: concurrent fn(edit S, edit ui.ViewProvider),
+  show: concurrent fn(edit S, edit ui.ViewProvider, terminal.Screen),
 ) -> u8 {
   (ending, received) = terminal.full_screen(time_to_stop, screen => with ScreenIo = screen.io() {
-    with ScreenIo = Keyboard {} { ui.run(edit state, screen_options, show) }
+    with ScreenIo = Keyboard {} {
+      ui.run(
+        edit state,
+        screen_options,
+        (edit draft, edit provider) => show(edit draft, edit provider, screen),
+      )
+    }
   }) catch e {
     return io.report(1, "one-letter: can't use the terminal: {e}")
   }
@@ -101,7 +107,7 @@ fn play(files: [cli.File]) -> u8 {
 
   if loaded.size < files.size { return 1 }
   app = App.new(if files.is_empty() { built_in.all_scenes() } else { loaded })
-  run_on_screen(app, (edit draft, edit provider) => with ui.View = edit provider {
+  run_on_screen(app, (edit draft, edit provider, _) => with ui.View = edit provider {
     view.show(edit draft)
   })
 }
@@ -113,7 +119,7 @@ fn open_workshop(file: cli.File) -> u8 {
   }
 
   state = (Workshop.new(design), opened)
-  run_on_screen(state, (edit draft, edit provider) => with ui.View = edit provider {
-    workshop_view.show(edit draft.0, edit draft.1)
+  run_on_screen(state, (edit draft, edit provider, screen) => with ui.View = edit provider {
+    with ScreenIo = screen.io() { workshop_view.show(edit draft.0, edit draft.1) }
   })
 }

@@ -1,7 +1,7 @@
 // A scene that can be played. Only the solver's finding a way makes one.
 import ./board { Action, Board }
 import ./rules
-import ./solver
+import ./solver { Verdict }
 import ./work
 
 pub type Scene {
@@ -38,8 +38,23 @@ pub fn Scene.new(title: Str, story: Str, start: Board, work_limit: Int = work.li
     :cannot_tell => fails NoPar.cannot_tell
   }
 
-  match solver.solve(start, work_limit).verdict {
-    :way(way) => Scene { title, story, start, fewest_moves: way.moves, solution: way.plan }
+  Finding.new(start, work_limit).scene(title, story)
+}
+
+// What a search of a board found. It can be kept, to make a scene without searching again.
+pub type Finding { pub readonly start: Board, pub readonly work_limit: Int, verdict: Verdict }
+  claim @verdict == solver.solve(@start, @work_limit).verdict
+  claim if @verdict is :way(way) {
+    rules.wins_in(@start, way.plan, way.moves) and rules.needs_at_least(@start, way.moves)
+  }
+
+pub fn Finding.new(start: Board, work_limit: Int = work.limit) -> Finding {
+  Finding { start, work_limit, verdict: solver.solve(start, work_limit).verdict }
+}
+
+pub fn Finding.scene(self, title: Str, story: Str) -> Scene {
+  match @verdict {
+    :way(way) => Scene { title, story, start: @start, fewest_moves: way.moves, solution: way.plan }
     :no_way => fail NoPar.no_way
     :cannot_tell => fail NoPar.cannot_tell
   }

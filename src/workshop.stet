@@ -4,8 +4,10 @@ import ./app { App, Note }
 import ./designs { Design, Prose }
 import ./grid { Direction, Square }
 import ./narration
-import ./scenes { Scene }
+import ./scenes { Finding }
+import ./solver
 import ./words { Word }
+import ./work
 
 // A title or a story that's being written. It isn't part of the design until it's kept.
 pub data Draft { prose: Prose, text: Text }
@@ -24,6 +26,8 @@ pub type Workshop {
   pub readonly typed: Text? = none,
   pub readonly draft: Draft? = none,
   pub readonly note: Note? = none,
+  // What the last search found. The map may have been edited since.
+  finding: Finding? = none,
   // The design being played. It has a board of its own, so the play can't touch the design.
   pub trial: App? = none,
   pub question: Question? = none,
@@ -40,6 +44,7 @@ pub type Workshop {
   // No step of the history is one that changed nothing.
   claim @history.last() != @design
     and every i in 1..@history.size { @history[i - 1] != @history[i] }
+  claim if @finding is some(finding) { finding.work_limit == work.limit }
 
 // Whether the history has gained just the edit, if any, that led here from `earlier`.
 spec fn Workshop.follows(self, earlier: Workshop) -> Bool {
@@ -149,9 +154,29 @@ pub fn Workshop.undo(edit self) {
   @note = none
 }
 
+// Returns what's been found about the map as it now stands.
+pub fn Workshop.current_finding(self) -> Finding? {
+  if @finding?.start == @design.board { @finding } else { none }
+}
+
 // Gives the verdict, and begins a trial if there's a par.
 pub fn Workshop.try_out(edit self) {
-  scene = Scene.new(@design.title, @design.story, @design.board) catch reason {
+  // The verdict is the one that a new search would give.
+  claim match solver.solve(@design.board).verdict {
+    :way(way) => @trial is some(trial)
+      and trial.game.scene.start == @design.board
+      and trial.game.scene.fewest_moves == way.moves
+    :no_way => @note?.text == narration.no_par(:no_way)
+    :cannot_tell => @note?.text == narration.no_par(:cannot_tell)
+  }
+
+  // Asking again about the same map costs no search.
+  claim @finding?.start == @design.board
+  claim if (old @finding)?.start == old @design.board { solver.solve never called }
+
+  finding = @current_finding() else Finding.new(@design.board)
+  @finding = finding
+  scene = finding.scene(@design.title, @design.story) catch reason {
     return @refuse(narration.no_par(reason))
   }
 

@@ -1,4 +1,5 @@
 // What the workshop shows, and what each of its keys does.
+import screen_io { ScreenIo }
 import extra/term_ui as ui
 import extra/tui { Frame, Run, Style }
 import ./app { Note }
@@ -128,8 +129,32 @@ fn designing_keys(edit shop: Workshop, edit file: SceneFile) {
   if ui.is_pressed(:char('t')) { shop.begin_draft(:title) }
   if ui.is_pressed(:char('w')) { shop.begin_draft(:story) }
   if ui.is_pressed(:char('u')) { shop.undo() }
-  if ui.is_pressed(:char('p')) { shop.try_out() }
+  if ui.is_pressed(:char('p')) { try_out(edit shop) }
   if ui.is_pressed(:char('s')) { save(edit shop, edit file) }
+}
+
+fn try_out(edit shop: Workshop) {
+  if shop.current_finding() is none { announce_search(shop) }
+  shop.try_out()
+}
+
+// term_ui paints only once it has handled every key that has arrived, so this paints for itself.
+// Putting the search off until after a frame would let the keys behind p overtake it.
+fn announce_search(shop: Workshop) {
+  var session = ui.Session.new(ScreenIo.size())
+  frame = session.render((edit provider) => with ui.View = edit provider {
+    view.centered(() => searching_page(shop))
+  })
+
+  var display = tui.Display.new(tui.Modes { palette: ScreenIo.palette() })
+  _ = ScreenIo.draw(display.draw(frame))
+  ui.repaint()
+}
+
+fn searching_page(shop: Workshop) {
+  view.heading(shop.design.title, "Workshop")
+  view.board_row((edit frame, beat) => draw_board(edit frame, shop, beat), view.legend)
+  view.speech(Note { text: "Searching for a way to shelter. This can take a few seconds." })
 }
 
 fn save(edit shop: Workshop, edit file: SceneFile) {

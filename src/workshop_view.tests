@@ -1,3 +1,4 @@
+import colors
 import file_details
 import io
 import random
@@ -7,7 +8,23 @@ import ./grid { Square }
 import ./players { cells_of, down, escape, left, right, speech, traveler_seen, up }
 import ./samples { design, dry, ford, shut, warm }
 
-with Fs, Disk, FileInfo, FileControl = FakeDisk.new()
+// A search is announced straight to the terminal. commands.tests looks at that.
+type Unwatched {}
+
+Unwatched is ScreenIo {
+  fn size(self) -> (Int, Int) { (80, 24) }
+  fn palette(self) -> colors.ColorSupport { :true_color }
+  fn is_full_screen(self) -> Bool { true }
+  fn hold(self) {}
+  fn release(self) {}
+  fn draw(self, _text: Str) -> ScreenIo.draw { :done }
+  fn write(self, _text: Str) {}
+  fn read(self, _max_bytes: Size) -> ScreenIo.read { :closed }
+  fn wait_for_resize(self) -> ScreenIo.wait_for_resize { :resized }
+  fn suspend(self) -> ScreenIo.suspend { :unavailable }
+}
+
+with ScreenIo = Unwatched {}, Fs, Disk, FileInfo, FileControl = FakeDisk.new()
 
 const enter = "\r"
 const backspace = "\x7f"
@@ -290,7 +307,18 @@ test "a scene with no way is mended, played, saved, and brought back by undo" {
 test "p stays in the workshop if it can't tell" {
   set_time_limit(120s)
   var designer = designer_of(shut)
-  expect speech(designer.press("p")).starts_with("I can't tell") and designer.shop.trial is none
+  for keys in ["p", "p".repeat(29), "{down}p", "t II{enter}p"] {
+    expect speech(designer.press(keys)).starts_with("I can't tell") and designer.shop.trial is none
+  }
+}
+
+test "p's verdict outlasts a new title, and follows a removal and its undo" {
+  var designer = designer_of(ford)
+  expect designer.press("p oo  ").contains("Moves 1  Par 3")
+  retitled = designer.press("{escape}t II{enter}p")
+  expect retitled.contains("PLACE   The Ford II") and retitled.contains("Moves 0  Par 3")
+  expect speech(designer.press("{escape}xp")) == "There's no way to shelter in this scene."
+  expect designer.press("up").contains("Par 3")
 }
 
 test "in a trial, Esc first does what it does in the game" {

@@ -5,8 +5,9 @@ import server/scenarios {
   CommandResult, HostProcess, becomes_true, read_file, remove_file, run_command, start_command,
   wait, write_file,
 }
+import ./built_in { BuiltIn }
 import ./main
-import ./players { down, escape, left, right, up }
+import ./players { down, escape, invisible_letters, left, right, up }
 import ./samples
 
 // Runs a test's commands on a simulated machine that has the sample files.
@@ -348,5 +349,15 @@ test "after any edits p agrees with --check, and searches just if the map differ
     }
 
     expect verdicts.size > 1
+  })
+}
+
+test "with TERM=xterm, no letter in the seven scenes has its background's color" with scenarios {
+  with_samples(() => {
+    game = start_command("", has_terminal: true)
+    for index, scene in BuiltIn.all {
+      press(game, "{index + 1}", "PLACE   {scene.title}")
+      expect invisible_letters(game.terminal_output()) == ""
+    }
   })
 }

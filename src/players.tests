@@ -1,6 +1,7 @@
 // A player for tests, who types keys and reads the screen. A Session runs the view with no
 // terminal.
 import extra/term_ui as ui
+import extra/tui { Color, Style }
 import ./app { App }
 import ./built_in
 import ./grid { Direction, Grid, Square }
@@ -73,4 +74,24 @@ pub fn traveler_seen(lines: [Str]) -> Square? {
   } else {
     none
   }
+}
+
+fn color_number(color: Color) -> Int? {
+  if color is :numbered(number) { return Int(number) }
+  [Color.black, :red, :green, :yellow, :blue, :magenta, :cyan, :white].find(color)
+}
+
+// Some terminals show bold text in the bright form of its color, which is 8 further on.
+fn may_be_invisible(style: Style) -> Bool {
+  color = color_number(style.color) else return false
+  background = color_number(style.background)
+  background == color or (style.bold and background == color + 8)
+}
+
+// Returns the letters that a terminal with 16 colors might not show, if it were sent this.
+pub fn invisible_letters(output: Str) -> Text {
+  var pane = tui.Pane.new(80, 24, 0)
+  _ = pane.push(output.bytes)
+  runs = pane.frame(0).runs().flat_map(row => row.filter(run => may_be_invisible(run.style)))
+  runs.flat_map(run => run.text.bytes.filter(byte => byte.is_letter())).utf8_lossy()
 }

@@ -2,7 +2,8 @@ import random
 import ./board { Shift }
 import ./helpers { random_board }
 import ./maps
-import ./players { traveler_seen }
+import ./players { invisible_letters, traveler_seen }
+import ./words { Word }
 
 fn drawn(position: Board, marked: [Tile] = []) -> List<Text> {
   draw(position, marked, 0).text().lines().map(line => "{line.trim_end()}")
@@ -125,4 +126,25 @@ test "a square has a ^ beside its letter exactly when it's only heat that keeps 
 test "words that behave differently never have the same pattern" {
   (one, other) = (each(Family.all), each(Family.all))
   expect one.kind == other.kind or look(one).pattern != look(other).pattern
+}
+
+fn invisible_in_16_colors(frame: Frame) -> Text {
+  var display = tui.Display.new(tui.Modes { palette: :ansi16 })
+  invisible_letters(display.draw(frame))
+}
+
+test "with 16 colors every word can be read, whether it's plain, marked, typed or covered" {
+  (grid, start) = (Grid { columns: 14, rows: 3 }, Square { column: 0, row: 0 })
+  below = each("", "SAND", "SEA").words().map(text => Thing { word: helpers.word(text), start })
+  traveler = each(start, Square { column: 0, row: 2 })
+  for word in Word.all() {
+    position = Board.new(grid, [Thing { word, start }] + below, traveler) catch _ { continue }
+    var frame = draw(position, [], 0)
+    expect invisible_in_16_colors(frame) == ""
+    mark_typing(edit frame, start, word.text())
+    expect invisible_in_16_colors(frame) == ""
+    for thing in 0..position.things.size {
+      expect invisible_in_16_colors(draw(position, tiles.of_word(position, thing), 0)) == ""
+    }
+  }
 }

@@ -31,6 +31,7 @@ None.
 - Heat and fire don't pass across corners. A square that's too hot to enter has a `^`. On ground, a boat or a shelter, that's to the right of the letter and of the pattern below it.
 - A word that floats doesn't look hot while it's on land, since it's pushed and not entered.
 - A letter that's covered shows in small type below whatever is on it, and can still be moved. While the cursor is on it, it trades places with the letter above. A letter underfoot that the cursor or a hint marks shows inside the traveler, as `([E])`.
+- With 16 colors, every letter on the board differs from its background, whether or not bold is shown as bright.
 - Undo also takes back the walking since that move. A restart doesn't ask and can't be undone, and opening a scene restarts it, even the one that's open.
 - Stars last until the program ends, and q quits the game without asking.
 - While a letter is being chosen, every letter key jumps, so h, u, r and q don't do their usual jobs until Esc is pressed.

@@ -15,8 +15,9 @@ const square_height = 2
 
 pub data Look { color: Color, pattern: Str }
 
+// With 16 colors, a darker stone would be bright black, which is how bold ink is often shown.
 pub table look(family: Family) -> Look {
-  :stone    => Look { color: :rgb(148, 150, 158), pattern: "▀▀▀" }
+  :stone    => Look { color: :rgb(152, 154, 162), pattern: "▀▀▀" }
   :tree     => Look { color: :rgb(84, 160, 92), pattern: "▀█▀" }
   :creature => Look { color: :rgb(198, 156, 122), pattern: "▛▀▜" }
   :sweet    => Look { color: :rgb(244, 164, 200), pattern: "▀▀▀" }

@@ -28,6 +28,7 @@ pub const yard = """
   """
 
 pub const warm = "Warm\n\nFireSand\nOak.@Hut\n"
+pub const hot_water = "Hot Water\nI can sail.\n......Fire\n@Log.Ocean\nHut.......\n"
 
 // With no water or fire, its picture doesn't change as time passes.
 pub const still = "Still\n\nHut......\n..Bat.Oak\n@..Coat..\n"

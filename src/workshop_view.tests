@@ -6,7 +6,7 @@ import system { FakeDisk }
 import ./designs { Design }
 import ./grid { Square }
 import ./players { cells_of, down, escape, left, right, speech, traveler_seen, up }
-import ./samples { design, dry, ford, shut, warm }
+import ./samples { design, dry, ford, hot_water, shut, warm }
 
 // A search is announced straight to the terminal. commands.tests looks at that.
 type Unwatched {}
@@ -112,6 +112,18 @@ test "the cursor can be seen on any square, and hides no letter, heat or travele
   expect screen.contains("[(I)]")
     or cells_of(screen, square).0
       == ['[', Char(["FIRESAND", "OAK^@HUT"][square.row][square.column]), ']']
+}
+
+test "water beside a fire looks hot, in the workshop and in play" {
+  var designer = designer_of(hot_water)
+  for keys in ["", "p"] {
+    lines = designer.press(keys).lines()
+    expect lines[4].contains("▏O   C^  E^  A^  N^") and lines[5].contains("~ ~  ~^ ~ ^  ~^ ~ ^")
+  }
+
+  aboard = designer.press(right.repeat(5))
+  expect traveler_seen(aboard.lines()[2..8]) == Square { column: 5, row: 1 }
+  expect speech(designer.press(right)) == "It's too hot to stand beside the burning FIRE."
 }
 
 test "q asks just while the design differs from the one that was opened or saved" {

@@ -97,7 +97,7 @@ test "ground, a shelter and a boat look hot just where they're too hot to enter"
     == [" ▏F │ I │ R │ E  [R]│ A │ F │ T", " ^^^ ^'^ ^^^ ^'^ ╰s^ ╰e╯ ╰a╯ ╰─╯"]
 }
 
-test "a square has a ^ beside its letter exactly when it's only heat that keeps the traveler off" {
+test "a letter has a ^ beside it exactly when, water aside, only heat keeps the traveler off" {
   var rng = random.new(1), kinds = Set<Text>()
   for _ in 0..1500 {
     var position = random_board(edit rng, columns: 6, rows: 5)
@@ -108,19 +108,26 @@ test "a square has a ^ beside its letter exactly when it's only heat that keeps 
     lines = drawn(position)
     for square in position.grid.squares() {
       top = tiles.on_square(position, square).last() else continue
+      var drained = copy position.things
+      if drained[top.thing].kind() is :water { _ = drained.remove(top.thing) }
       is_too_hot = {
-        _ = Board.new(position.grid, position.things, square)
+        _ = Board.new(position.grid, drained, square)
         false
       } catch reason {
         reason is :too_hot(_)
       }
 
       expect (lines[square.row * 2].char_list().get(square.column * 4 + 3) == '^') == is_too_hot
-      if is_too_hot { kinds.add(position.things[top.thing].kind().name) }
+      if is_too_hot {
+        expect lines[square.row * 2].char_list()[square.column * 4 + 2]
+          == Char(top.letter(position))
+        expect lines[square.row * 2 + 1].char_list()[square.column * 4 + 3] == '^'
+        kinds.add(position.things[top.thing].kind().name)
+      }
     }
   }
 
-  expect kinds.keys().sorted() == ["floats", "ground", "shelter"]
+  expect kinds.keys().sorted() == ["floats", "ground", "shelter", "water"]
 }
 
 test "words that behave differently never have the same pattern" {

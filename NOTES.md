@@ -28,7 +28,7 @@ None.
 - A push moves one word, never a chain. The traveler steps into the square that it left.
 - A word that floats is afloat as soon as one tile is on water. All of it can then be walked on, and it can't be pushed.
 - A shift is refused if it would sink a word, turn the ground under a word or the traveler into something else that can't bear them, or light a fire beside the traveler.
-- Heat and fire don't pass across corners. A square that's too hot to enter has a `^`. On ground, a boat or a shelter, that's to the right of the letter and of the pattern below it.
+- Heat and fire don't pass across corners. A square that's too hot to enter has a `^`. On ground, water, a boat or a shelter, that's to the right of the letter and of the pattern below it. Water has it whether or not the scene has a boat.
 - A word that floats doesn't look hot while it's on land, since it's pushed and not entered.
 - A letter that's covered shows in small type below whatever is on it, and can still be moved. While the cursor is on it, it trades places with the letter above. A letter underfoot that the cursor or a hint marks shows inside the traveler, as `([E])`.
 - With 16 colors, every letter on the board differs from its background, whether or not bold is shown as bright.

@@ -73,7 +73,7 @@ pub fn draw(position: Board, marked: [Tile], beat: Int) -> Frame {
   }
 
   for square in position.grid.squares() {
-    if fire.heating(alight, square) is not none { scorch_footing(edit frame, position, square) }
+    if fire.heating(alight, square) is not none { scorch_tile(edit frame, position, square) }
   }
 
   draw_traveler(edit frame, position.traveler, backdrop(position, position.traveler))
@@ -144,11 +144,12 @@ fn draw_earth(edit frame: Frame, square: Square, is_hot: Bool) {
   }
 }
 
-// Marks a tile that only the heat keeps the traveler off. The marks go down its right side, which
-// no letter uses, and the lower one still shows under the cursor.
-fn scorch_footing(edit frame: Frame, position: Board, square: Square) {
+// Marks a tile that could be walked or sailed onto but for the heat. The marks go down its right
+// side, which no letter uses, and the lower one still shows under the cursor.
+fn scorch_tile(edit frame: Frame, position: Board, square: Square) {
   top = tiles.on_square(position, square).last() else return
-  if not position.things[top.thing].gives_footing(position.things) { return }
+  thing = position.things[top.thing]
+  if thing.kind() is not :water and not thing.gives_footing(position.things) { return }
   put(edit frame, square, (2, 0), "^", hot_style)
   put(edit frame, square, (2, 1), "^", hot_style)
 }

@@ -2,6 +2,7 @@
 //
 // Runs the game or the workshop on the terminal until the player quits, or checks scene files.
 import cli
+import file_changes { Snapshot }
 import io
 import printf
 import screen_io { ScreenIo }
@@ -35,6 +36,10 @@ Options is cli.Cli { files as "FILE", workshop as "--edit FILE" }
 claim never uses files except [files.read, SceneFile.save, SceneFile.replace]
 claim never uses SceneFile.save except [workshop_view.designing_keys]
 claim never uses SceneFile.replace except [workshop_view.replacing_keys]
+
+// A save has no way to write but the one that its claims are about.
+claim never uses files except [files.read, Snapshot.replace_if_unchanged]
+claim never uses Snapshot.replace_if_unchanged except [SceneFile.write_over]
 
 // How long the program has to finish after a signal such as SIGTERM.
 const time_to_stop = 5s

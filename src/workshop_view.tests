@@ -161,7 +161,12 @@ test "q asks even if the terminal has become too small for the workshop" {
 test "a save that fails says so, and keeps the design and the old file" {
   io.save("scene.txt", ford)
   var designer = designer_of(ford)
-  if each(true, false) { Fs.free_bytes = 0 } else { Fs.denied = ["scene.txt"] }
+  match each("full", "forbidden", "read-only") {
+    "full" => Fs.free_bytes = 0
+    "forbidden" => Fs.denied = ["scene.txt"]
+    else => file_details.chmod("scene.txt", 0o444)
+  }
+
   expect speech(designer.press("xs")).starts_with("I couldn't save: ")
   expect designer.shop.design == design(ford.replace("Hut", "..."))
   expect Fs.files.keys() == ["scene.txt"] and Fs.files["scene.txt"] == ford.bytes

@@ -243,11 +243,15 @@ table Screen | command: Str          | keys: Str           | sign: Str {
   story      | "--edit still.txt"    | "wOnce"             | "Once_"
   trial      | "--edit still.txt"    | "p oo  "            | "Moves 1"
   quitting   | "--edit still.txt"    | "xq"                | "Quit without"
+  replacing  | "--edit still.txt"    | "xs"                | "Replace the file"
 }
 
 fn Screen.open(self) -> HostProcess {
+  write_file("still.txt", samples.still)
   program = start_command(@command, has_terminal: true)
-  press(program, @keys, @sign)
+  press(program, "", "Still")
+  if self is :replacing { write_file("still.txt", samples.ford) }
+  expect screen_after(program, @keys).contains(@sign)
   program
 }
 

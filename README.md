@@ -56,8 +56,10 @@ The workshop refuses a title or a story that a file couldn't have, and says why.
 
 If the file's contents aren't what the workshop last read or wrote, or a file has appeared where there was none, s writes nothing yet and asks. Only y replaces the file, and n or Esc goes back. A file that has been deleted is saved without asking, and one that can't be read is left alone. **A change that's made during the save itself can be missed,** and lost, if it comes between s's last look at the file and its replacing it.
 
+**Only q asks about unsaved work.** Ctrl-C loses it, and so does a signal that ends the program, as when its terminal is closed.
+
 ### The limit on a search
-A search gives up after **3,500,000,000 units of work**, so a file gets the same verdict on any machine. src/work.stet says what each square walked and each move tried counts for. On an open 14 by 8 board with nine words, the limit comes to about 150,000 positions. Across 45 roomy boards, giving up took 2.5 to 4.8 seconds on the machine where it was set, and up to 360 MB. If a scene gets `can't tell`, give it fewer loose words or less room.
+A search gives up after **3,500,000,000 units of work**, so a file gets the same verdict on any machine. src/work.stet says what each square walked and each move tried counts for. On an open 14 by 8 board with nine words, the limit comes to about 150,000 positions. Across 45 roomy boards, giving up took 2.5 to 4.8 seconds on the machine where it was set, and up to 360 MB. A crowded board can take more than 360 MB. If a scene gets `can't tell`, give it fewer loose words or less room.
 
 The workshop says when it's searching, and keys wait for that one search, even Ctrl-C. While the map and the traveler's square stay as they are, p then gives the same verdict at once.
 
@@ -81,12 +83,13 @@ src/rules.stet states the rules a tile at a time, apart from the code that plays
 - **An edit** that's allowed does just one thing: it adds a word, removes one, moves the traveler, or sets the title or the story. Nothing else changes. A title or a story is allowed exactly when it's printable ASCII of the right length. Which edits to the map are refused is only tested.
 - **Writing a title or a story** changes nothing in the design until it's kept, and never changes the map. The verdict comes from the map alone.
 - **The workshop's undo** brings back the design as it was just before the newest edit that's left, whatever its kind. Something that changes nothing isn't an edit.
-- **Files.** Only s in the workshop changes one, and with no arguments none is touched. Every save first checks that its text would open as exactly the design.
+- **The workshop's verdict** is the one that a new search of the map as it now stands would give, even when it was kept from before. Asking again about the same map makes no search.
+- **Files.** Only s or y in the workshop changes one, and with no arguments none is touched. s writes only where it has found no file, or just the bytes that the workshop remembers. That those are what it last read or wrote, and that y counts only at s's question, are only tested. Every save first checks that its text would open as exactly the design.
 
 An object's word is nothing but a place in the word list, so it can't be unlisted, and its behavior is always that entry's. The build fails if a word is listed twice.
 
 All of these share three gaps:
-- The keys and the screen are only tested, apart from the rule that only s saves. So it isn't proved that a key asks for the right move or edit, with the letter, square or text that you chose, or that a board, a verdict or a hint is shown as it is.
+- The keys and the screen are only tested, apart from the rule that only s or y saves. So it isn't proved that a key asks for the right move or edit, with the letter, square or text that you chose, or that a board, a verdict or a hint is shown as it is.
 - The proofs don't rule out a panic or an endless search.
 - They take on trust each word's kind, the four directions, and the reading of a scene's map.
 
@@ -95,9 +98,10 @@ All of these share three gaps:
 - That one hint after another gets to shelter, without going in circles or losing the way, even where searches give up. For each position that a player can reach in the seven scenes, the solver answers well within its limit, and if there's a way, the hint leads one move nearer. That's tried from one of the squares that the traveler can walk between.
 - Which files are well-formed, what's said of the others, and the exit codes.
 - That an edit to the map is refused just when a file couldn't hold it, that every design can be saved, and that a save that fails on a full disk or a forbidden file keeps the old one.
-- That a title or a story is shown and kept just as it's typed, that playing leaves the design alone, and when q asks.
+- That a title or a story is shown and kept just as it's typed, that playing leaves the design alone, and when q or s asks.
+- That keys with Alt do nothing, that Ctrl-H is Backspace, and that the screen says when p is searching.
 - What a hint shows. A test player reads the arrows, the marked letter and the sentence from the screen, and each has to come true.
-- That every letter can be seen just once, even under a boat, the traveler or the cursor, that the traveler can always be seen, that the right squares are drawn hot, and that only a win at par earns a ★.
+- That every letter can be seen just once, even under a boat, the traveler or the cursor, that the traveler can always be seen, that the right squares are drawn hot, that no letter has its background's color with 16 colors, and that only a win at par earns a ★.
 - The kind of a word from each family, the directions, the reading of maps, and all else about the screen and the keys.
 
 The moves are also compared with a separate model of the rules, in case a claim and the code share a mistake.
@@ -113,4 +117,5 @@ The moves are also compared with a separate model of the rules, in case a claim 
 | app, tiles, narration | The state of the interface, its cursor, and what the traveler says |
 | workshop | The state of the workshop |
 | view, workshop_view, landscape, guide | The screen and the keys |
+| keyboard | The keys that terminals send in ways that need mending: Ctrl-H and Alt-Esc |
 | main | The command line |

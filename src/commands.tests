@@ -6,8 +6,9 @@ import server/scenarios {
   wait, write_file,
 }
 import ./built_in { BuiltIn }
+import ./keystrokes { alt, backspace, ctrl_c, ctrl_h, down, enter, escape, left, right, up }
 import ./main
-import ./players { down, escape, invisible_letters, left, right, up }
+import ./players { invisible_letters }
 import ./samples
 
 // Runs a test's commands on a simulated machine that has the sample files.
@@ -134,7 +135,7 @@ test "--edit refuses a bad or unreadable file, and any other argument" with scen
 test "a new scene is designed, saved and checked" with scenarios {
   with_samples(() => {
     workshop = start_command("--edit new.txt", has_terminal: true)
-    press(workshop, " hut\r", "[H]")
+    press(workshop, " hut{enter}", "[H]")
     expect read_file("new.txt") is none
     workshop.type_text("sq")
     expect workshop.wait_for_exit(1s) == 0
@@ -147,7 +148,7 @@ test "a new scene is designed, saved and checked" with scenarios {
 test "a scene can't be saved in a folder that's missing" with scenarios {
   with_samples(() => {
     workshop = start_command("--edit missing/new.txt", has_terminal: true)
-    press(workshop, " hut\rs", "I couldn't save: no such file or folder.")
+    press(workshop, " hut{enter}s", "I couldn't save: no such file or folder.")
     expect screen_of(workshop).contains("[H]│ U │ T")
     press(workshop, "q", "Quit without saving?")
     workshop.type_text("y")
@@ -159,9 +160,9 @@ test "a new scene is given a title and a story, saved and played" with scenarios
   with_samples(() => {
     story = "I just want a quiet, dry spot by 6."
     workshop = start_command("--edit new.txt", has_terminal: true)
-    press(workshop, " hut\rt", "Untitled_")
-    press(workshop, "{"\x7f".repeat(8)}Squatter's Hut\r", "PLACE   Squatter's Hut")
-    press(workshop, "w{story}\r", "{story}\n")
+    press(workshop, " hut{enter}t", "Untitled_")
+    press(workshop, "{backspace.repeat(8)}Squatter's Hut{enter}", "PLACE   Squatter's Hut")
+    press(workshop, "w{story}{enter}", "{story}\n")
     expect read_file("new.txt") is none
     workshop.type_text("sq")
     expect workshop.wait_for_exit(1s) == 0
@@ -181,7 +182,7 @@ test "a new scene is given a title and a story, saved and played" with scenarios
 test "a story that's erased is saved as an empty line" with scenarios {
   with_samples(() => {
     workshop = start_command("--edit ford.txt", has_terminal: true)
-    press(workshop, "w{"\x7f".repeat(29)}\rs", "Saved.")
+    press(workshop, "w{backspace.repeat(29)}{enter}s", "Saved.")
     workshop.type_text("q")
     expect workshop.wait_for_exit(1s) == 0
     expect read_file("ford.txt") == samples.ford.replace("I need something that floats.", "")
@@ -193,7 +194,7 @@ test "Ctrl-C ends the workshop without asking, even while a title is being writt
   with_samples(() => {
     workshop = start_command("--edit ford.txt", has_terminal: true)
     press(workshop, "xt II", "The Ford II_")
-    workshop.type_text("\x03")
+    workshop.type_text(ctrl_c)
     expect workshop.wait_for_exit(1s) == 130 and read_file("ford.txt") == samples.ford
   })
 }
@@ -206,13 +207,11 @@ fn screen_after(program: HostProcess, keys: Str) -> Text {
   screen_of(program)
 }
 
-fn alt(key: Str) -> Text { escape + key }
-
 test "Alt-Backspace and Alt-B leave a story being written, and Esc gives it up" with scenarios {
   with_samples(() => {
     workshop = start_command("--edit ford.txt", has_terminal: true)
     press(workshop, "w I see two cars", "cars_")
-    screen = screen_after(workshop, "{alt("\x7f")}{alt("b")}axes")
+    screen = screen_after(workshop, "{alt(backspace)}{alt("b")}axes")
     expect read_file("ford.txt") == samples.ford and screen.contains("[H]│ U │ T")
     expect screen.contains("I need something that floats. I see two carsaxes_")
     expect not screen_after(workshop, escape).contains("cars")
@@ -231,19 +230,19 @@ test "Alt-R doesn't restart a scene while a letter is being chosen" with scenari
 }
 
 // Each screen that has keys of its own, how to reach it with something to lose, and what it shows.
-table Screen | command: Str          | keys: Str           | sign: Str {
-  walking    | "still.txt"           | " oo  "             | "walk and push"
-  guide      | "still.txt"           | "?"                 | "scroll"
-  choosing   | "still.txt"           | " oo   "            | "lift it"
-  placing    | "still.txt"           | " oo "              | "put it here"
-  won        | "still.txt still.txt" | " oo  \x1b[A\x1b[A" | "go on to"
-  design     | "--edit still.txt"    | "t II\r"            | "Still II"
-  word       | "--edit still.txt"    | "x elm"             | "ELM_"
-  title      | "--edit still.txt"    | "t II"              | "II_"
-  story      | "--edit still.txt"    | "wOnce"             | "Once_"
-  trial      | "--edit still.txt"    | "p oo  "            | "Moves 1"
-  quitting   | "--edit still.txt"    | "xq"                | "Quit without"
-  replacing  | "--edit still.txt"    | "xs"                | "Replace the file"
+table Screen | command: Str          | keys: Str       | sign: Str {
+  walking    | "still.txt"           | " oo  "         | "walk and push"
+  guide      | "still.txt"           | "?"             | "scroll"
+  choosing   | "still.txt"           | " oo   "        | "lift it"
+  placing    | "still.txt"           | " oo "          | "put it here"
+  won        | "still.txt still.txt" | " oo  {up}{up}" | "go on to"
+  design     | "--edit still.txt"    | "t II{enter}"   | "Still II"
+  word       | "--edit still.txt"    | "x elm"         | "ELM_"
+  title      | "--edit still.txt"    | "t II"          | "II_"
+  story      | "--edit still.txt"    | "wOnce"         | "Once_"
+  trial      | "--edit still.txt"    | "p oo  "        | "Moves 1"
+  quitting   | "--edit still.txt"    | "xq"            | "Quit without"
+  replacing  | "--edit still.txt"    | "xs"            | "Replace the file"
 }
 
 fn Screen.open(self) -> HostProcess {
@@ -275,14 +274,14 @@ test "a key that's pressed with Alt does nothing, on any screen" with scenarios 
 test "Ctrl-H erases the last character of a story" with scenarios {
   with_samples(() => {
     workshop = start_command("--edit ford.txt", has_terminal: true)
-    press(workshop, "w I see two carsaxes\x08", "I see two carsaxe_")
+    press(workshop, "w I see two carsaxes{ctrl_h}", "I see two carsaxe_")
   })
 }
 
 test "Ctrl-H does what Backspace does, on every screen" with scenarios {
   with_samples(() => {
     screen = each(Screen.all)
-    expect screen_after(screen.open(), "\x08") == screen_after(screen.open(), "\x7f")
+    expect screen_after(screen.open(), ctrl_h) == screen_after(screen.open(), backspace)
   })
 }
 
@@ -322,7 +321,7 @@ test "thirty presses of p cost one search, which the screen announces" with scen
   set_time_limit(120s)  // That's several times what one search takes, and far less than thirty.
   with_samples(() => {
     workshop = start_command("--edit shut.txt", has_terminal: true)
-    workshop.type_text("{"p".repeat(30)}\x03")
+    workshop.type_text("{"p".repeat(30)}{ctrl_c}")
     expect workshop.wait_for_exit(1s) == 130
     expect workshop.terminal_output().count("Searching") == 1
   })
@@ -335,7 +334,7 @@ fn saved_map(path: Str) -> Text {
 
 test "after any edits p agrees with --check, and searches just if the map differs" with scenarios {
   set_time_limit(120s)
-  edits = ["", "x", "u", "u", "@", " hut\r", "tI\r", "w!\r", up, down, down, right]
+  edits = ["", "x", "u", "u", "@", " hut{enter}", "tI{enter}", "w!{enter}", up, down, down, right]
   with_samples(() => {
     workshop = start_command("--edit ford.txt", has_terminal: true)
     var rng = random.new(each(1, 2)), searched = "", searches = 0, verdicts = Set<Text>()

@@ -4,21 +4,8 @@ import extra/term_ui as ui
 import extra/tui { Color, Style }
 import ./app { App }
 import ./built_in
-import ./grid { Direction, Grid, Square }
+import ./grid { Grid, Square }
 import ./view
-
-pub const up = "\x1b[A"
-pub const down = "\x1b[B"
-pub const right = "\x1b[C"
-pub const left = "\x1b[D"
-pub const escape = "\x1b"
-
-pub table arrow_key(direction: Direction) -> Str {
-  :up    => up
-  :down  => down
-  :left  => left
-  :right => right
-}
 
 pub data Player { app: App, session: ui.Session = ui.Session.new((80, 24)) }
 

@@ -6,7 +6,8 @@ import ./board { Board }
 import ./built_in { BuiltIn }
 import ./grid { Direction, Square }
 import ./helpers { solution }
-import ./players { Player, arrow_key, cells_of, down, left, right, screen_after, speech, up }
+import ./keystrokes { arrow_key, down, left, right, up }
+import ./players { Player, cells_of, screen_after, speech }
 import ./samples
 import ./things { Thing }
 

@@ -2,10 +2,8 @@ import random
 import ./board
 import ./built_in { BuiltIn }
 import ./grid { Square }
-import ./players {
-  Player, arrow_key, cells_of, down, escape, left, letters_seen, right, screen_after, traveler_seen,
-  up,
-}
+import ./keystrokes { arrow_key, down, enter, escape, left, right, up }
+import ./players { Player, cells_of, letters_seen, screen_after, traveler_seen }
 import ./samples
 import ./words { Word }
 
@@ -53,7 +51,7 @@ test "the first scene is played to its end, and Enter opens the next" {
   _ = player.press(" r  {right.repeat(4)}{up}{up}{left}{up.repeat(3)}")
   won = player.press("{left.repeat(3)}{up}")
   expect won.contains("Shelter at last, in 2 moves!") and won.contains("The Brook ★")
-  expect player.press("\r").contains("Someone has spelled this canyon wrong.")
+  expect player.press(enter).contains("Someone has spelled this canyon wrong.")
 }
 
 test "a win over par earns a tick, and only one at par earns a star" {
@@ -231,7 +229,7 @@ test "a player who only does as the hints say earns a star in every scene" {
       player.session.advance(roll_time)
     }
 
-    expect player.press("\r").contains("{scene.title} ★")
+    expect player.press(enter).contains("{scene.title} ★")
   }
 
   expect player.press("").contains("The end.")
@@ -247,7 +245,7 @@ test "scenes from files take the place of the game's own" {
   won = player.press(" oo  {right}{right}{up.repeat(4)}")
   expect won.contains("Shelter at last, in 3 moves!") and won.contains("The Ford ★")
 
-  warm = player.press("\r")
+  warm = player.press(enter)
   expect cells_of(warm, Square { column: 4, row: 0 }).0 == ['▏', 'S', '^']
   expect cells_of(warm, Square { column: 5, row: 0 }).0 == [' ', 'A', ' ']
   expect player.press(up).contains("too hot")

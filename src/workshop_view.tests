@@ -5,7 +5,8 @@ import random
 import system { FakeDisk }
 import ./designs { Design }
 import ./grid { Square }
-import ./players { cells_of, down, escape, left, right, speech, traveler_seen, up }
+import ./keystrokes { backspace, ctrl_s, delete, down, enter, escape, left, paste, right, tab, up }
+import ./players { cells_of, speech, traveler_seen }
 import ./samples { design, dry, ford, hot_water, shut, warm }
 
 // A search is announced straight to the terminal. commands.tests looks at that.
@@ -25,9 +26,6 @@ Unwatched is ScreenIo {
 }
 
 with ScreenIo = Unwatched {}, Fs, Disk, FileInfo, FileControl = FakeDisk.new()
-
-const enter = "\r"
-const backspace = "\x7f"
 
 data Designer { shop: Workshop, file: SceneFile, session: ui.Session = ui.Session.new((80, 24)) }
 
@@ -454,9 +452,7 @@ test "every printable character goes in as it's typed, and does nothing else" {
 test "the arrows, Tab, Delete and Ctrl with a letter do nothing to a draft" {
   var designer = designer_of(ford)
   before = designer.press("{down}{right}{each("t", "w")}")
-  for key in [up, down, left, right, "\t", "\x1b[3~", "\x13"] {
-    expect designer.press(key) == before
-  }
+  for key in [up, down, left, right, tab, delete, ctrl_s] { expect designer.press(key) == before }
 }
 
 test "the whole story is seen as it grows, spaces and all, until it's full" {
@@ -494,7 +490,7 @@ test "a paste goes in whole or not at all" {
   (pasted, title) =
     each((" Squad", "The Ford Squad"), (" of the Squad", "The Ford"), ("\rxsq", "The Ford"))
   var designer = designer_of(ford)
-  expect draft_seen(designer.press("t\x1b[200~{pasted}\x1b[201~")) == "{title}_"
+  expect draft_seen(designer.press("t{paste(pasted)}")) == "{title}_"
   expect designer.shop.design == design(ford) and Fs.files.is_empty()
 }
 

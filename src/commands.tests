@@ -1,6 +1,5 @@
 // These tests run the real main on a simulated machine, which has a disk.
 import random
-import extra/tui
 import server/scenarios {
   CommandResult, HostProcess, becomes_true, read_file, remove_file, run_command, start_command,
   wait, write_file,
@@ -8,8 +7,8 @@ import server/scenarios {
 import ./built_in { BuiltIn }
 import ./keystrokes { alt, backspace, ctrl_c, ctrl_h, down, enter, escape, left, right, up }
 import ./main
-import ./players { invisible_letters }
 import ./samples
+import ./screens { frame_of, invisible_letters }
 
 // Runs a test's commands on a simulated machine that has the sample files.
 fn with_samples(commands: fn()) {
@@ -73,11 +72,7 @@ test "--check takes any number of files but none" with scenarios {
   })
 }
 
-fn screen_of(program: HostProcess) -> Text {
-  var pane = tui.Pane.new(80, 24, 0)
-  _ = pane.push(program.terminal_output().bytes)
-  pane.frame(0).text()
-}
+fn screen_of(program: HostProcess) -> Text { frame_of(program.terminal_output()).text() }
 
 // Types the keys, and waits for the screen to show the text.
 fn press(program: HostProcess, keys: Str, expected: Str) {

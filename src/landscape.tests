@@ -2,7 +2,7 @@ import random
 import ./board { Shift }
 import ./helpers { random_board }
 import ./maps
-import ./players { invisible_letters, traveler_seen }
+import ./screens { Cells, cells_in, invisible_letters, middle_cell, right_cell, traveler_in }
 import ./words { Word }
 
 fn drawn(position: Board, marked: [Tile] = []) -> List<Text> {
@@ -51,7 +51,7 @@ test "the traveler can be seen on any square, whichever word is marked" {
       for thing in 0..position.things.size {
         var frame = draw(position, tiles.of_word(position, thing), 0)
         mark_step(edit frame, square, :up)
-        expect traveler_seen(frame.text().lines()) == square
+        expect traveler_in(frame.text().lines()) == square
       }
     }
   }
@@ -105,7 +105,7 @@ test "a letter has a ^ beside it exactly when, water aside, only heat keeps the 
       position = position.step(Direction.all[rng.below(4)]) catch _ { continue }
     }
 
-    lines = drawn(position)
+    lines = draw(position, [], 0).text().split('\n').list()
     for square in position.grid.squares() {
       top = tiles.on_square(position, square).last() else continue
       var drained = copy position.things
@@ -117,11 +117,11 @@ test "a letter has a ^ beside it exactly when, water aside, only heat keeps the 
         reason is :too_hot(_)
       }
 
-      expect (lines[square.row * 2].char_list().get(square.column * 4 + 3) == '^') == is_too_hot
+      Cells { upper, lower } = cells_in(lines, square)
+      expect (upper[right_cell] == '^') == is_too_hot
       if is_too_hot {
-        expect lines[square.row * 2].char_list()[square.column * 4 + 2]
-          == Char(top.letter(position))
-        expect lines[square.row * 2 + 1].char_list()[square.column * 4 + 3] == '^'
+        expect upper[middle_cell] == Char(top.letter(position))
+        expect lower[right_cell] == '^'
         kinds.add(position.things[top.thing].kind().name)
       }
     }

@@ -7,8 +7,9 @@ import ./built_in { BuiltIn }
 import ./grid { Direction, Square }
 import ./helpers { solution }
 import ./keystrokes { arrow_key, down, left, right, up }
-import ./players { Player, cells_of, screen_after, speech }
+import ./players { Player, screen_after }
 import ./samples
+import ./screens { cells_seen, left_cell, right_cell, speech_seen }
 import ./things { Thing }
 
 table direction_shown(cell: Char) -> Direction? {
@@ -24,7 +25,7 @@ fn path_shown(screen: Str, traveler: Square) -> List<Direction> {
   arrows = screen.char_list().count(cell => direction_shown(cell) is not none)
   var path = List<Direction>(), square = traveler
   while path.size < arrows {
-    direction = direction_shown(cells_of(screen, square).1[2])
+    direction = direction_shown(cells_seen(screen, square).lower[right_cell])
       else panic("the arrows don't join up:\n{screen}")
     path.push(direction)
     square = square.toward(direction)
@@ -81,7 +82,7 @@ fn move_letter(edit player: Player, path: [Direction], nudge: Str, said: Str) {
   [(giver, shorter), (receiver, longer)] = changed else panic("not two words changed: {said}")
 
   // The letter that left is the one that was in brackets.
-  marked = cells_of_word(screen, giver).find_where(cells => cells[0] == '[')
+  marked = cells_of_word(screen, giver).find_where(cells => cells[left_cell] == '[')
     else panic("no letter of {giver.word.text()} is marked:\n{screen}")
   expect giver.word.without(marked) == shorter.word.letters()
 
@@ -93,7 +94,7 @@ fn move_letter(edit player: Player, path: [Direction], nudge: Str, said: Str) {
 }
 
 fn cells_of_word(screen: Str, thing: Thing) -> List<List<Char>> {
-  List.filled_by(thing.word.size(), offset => cells_of(screen, thing.square_at(offset)).0)
+  List.filled_by(thing.word.size(), offset => cells_seen(screen, thing.square_at(offset)).upper)
 }
 
 // How many times a sentence says to press u. That's once, unless it gives a number of times.
@@ -118,9 +119,9 @@ fn take_back(edit player: Player, said: Str) {
 
 // Asks for a hint and does as it says. Returns which kind of hint it was.
 fn follow_hint(edit player: Player) -> Text {
-  nudge = speech(player.press("h"))
+  nudge = speech_seen(player.press("h"))
   screen = player.press("h")
-  said = speech(screen)
+  said = speech_seen(screen)
   path = path_shown(screen, player.app.game.board.traveler)
   match said.words().list() {
     ["Hint:", "the", ..] => {
@@ -185,7 +186,7 @@ test "a dead end on the screen gives the right number of moves to take back" {
 
 test "pressing u as the hint says gets out of a dead end that's two moves deep" {
   var player = Player.new()
-  said = speech(player.press("6{right}{up}{left}{right} kkk  h"))
+  said = speech_seen(player.press("6{right}{up}{left}{right} kkk  h"))
   _ = player.press("u".repeat(presses_asked(said)))
   expect solution(player.app.game.board) is not none
 }
@@ -219,7 +220,7 @@ test "the arrows are redrawn from wherever the traveler strays" {
   var player = Player.new()
   _ = player.press(" r  h{arrow_key(each(Direction.left, :right))}")
   screen = player.press("")
-  push_or_sail(edit player, path_shown(screen, player.app.game.board.traveler), speech(screen))
+  push_or_sail(edit player, path_shown(screen, player.app.game.board.traveler), speech_seen(screen))
 }
 
 // The limit is small, to keep these tests quick.
@@ -230,10 +231,10 @@ fn player_of(file: Str, work_limit: Int) -> Player {
 test "a hint that gives up says that it can't tell, and how to get back to a way" {
   // The BED is pushed across the only way in.
   var player = player_of(samples.yard, 20_000_000)
-  said = speech(player.press("{left}h"))
+  said = speech_seen(player.press("{left}h"))
   expect said
     == "I can't tell if I can reach shelter from here. Press u once to take back 1 move, and then I can show the way."
-  expect speech(player.press(right)) == said
+  expect speech_seen(player.press(right)) == said
 
   _ = player.press("u")
   expect follow_hints(edit player) == ["the"] and player.app.game.moves() == 0
@@ -244,7 +245,7 @@ test "a hint that gives up doesn't take back the moves that did no harm" {
   var player = player_of(samples.yard, 20_000_000)
   _ = player.press("{down}{down}{up}{up}{left}{down}{right.repeat(3)}{down}{down}{left}")
   expect player.app.game.moves() == 3
-  expect speech(player.press("h")).contains("Press u 2 times to take back 2 moves")
+  expect speech_seen(player.press("h")).contains("Press u 2 times to take back 2 moves")
   _ = player.press("uu")
   expect follow_hints(edit player) == ["the"] and player.app.game.moves() == 1
 }

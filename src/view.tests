@@ -3,8 +3,9 @@ import ./board
 import ./built_in { BuiltIn }
 import ./grid { Square }
 import ./keystrokes { arrow_key, down, enter, escape, left, right, up }
-import ./players { Player, cells_of, letters_seen, screen_after, traveler_seen }
+import ./players { Player, screen_after }
 import ./samples
+import ./screens { cells_seen, letters_seen, row_seen, speech_seen, traveler_seen }
 import ./words { Word }
 
 test "the first screen has the scene, its story and the keys" {
@@ -133,8 +134,6 @@ fn letters_on(position: board.Board) -> List<u8> {
   position.things.flat_map(thing => copy thing.word.letters()).sorted()
 }
 
-fn board_lines(screen: Str) -> List<Str> { copy screen.lines()[2..2 + board_rows] }
-
 test "no keys lose a letter or the traveler, or break the screen" {
   set_time_limit(120s)
   keys = [up, down, left, right, up, " ", " ", " ", "hh", "hh   ", escape, "u", "?", "o", "s"]
@@ -147,7 +146,7 @@ test "no keys lose a letter or the traveler, or break the screen" {
     expect letters_on(player.app.game.board) == letters_on(start)
     if player.app.is_guide_open { continue }
     expect letters_seen(screen, start.grid) == letters_on(start)
-    expect traveler_seen(board_lines(screen)) == player.app.game.board.traveler
+    expect traveler_seen(screen) == player.app.game.board.traveler
   }
 }
 
@@ -187,7 +186,7 @@ test "the cursor hides nothing, even where a boat and the traveler are on the wa
   for _ in letters {
     screen = player.press(right)
     expect letters_seen(screen, position.grid) == letters
-    expect traveler_seen(board_lines(screen)) == position.traveler
+    expect traveler_seen(screen) == position.traveler
   }
 }
 
@@ -196,23 +195,18 @@ test "the traveler stays in sight while standing on the letter that a hint marks
   screen = screen_after("6 ii {right}{right} {up}hh")
   expect screen.contains("follow the arrows, and then move the I from PLAIN to BAT")
   expect screen.contains("[I]")
-  expect traveler_seen(board_lines(screen)) == Square { column: 7, row: 6 }
-}
-
-fn cart_row(screen: Str) -> Size? {
-  screen.lines().find_where(line => line.contains("C │ A │ R │ T"))
+  expect traveler_seen(screen) == Square { column: 7, row: 6 }
 }
 
 test "a word that rolls is seen on its way" {
   var player = Player.new()
-  var rows = List<Size?>()
-  rows.push(cart_row(player.press(" r  {right.repeat(4)}{up}{up}{left}{up}{up}")))
+  var seen: List<Text> = [player.press(" r  {right.repeat(4)}{up}{up}{left}{up}{up}")]
   for _ in 0..3 {
     player.session.advance(roll_time)
-    rows.push(cart_row(player.press("")))
+    seen.push(player.press(""))
   }
 
-  expect rows == [6, 4, 2, 2]
+  expect seen.map(screen => row_seen(screen, "C │ A │ R │ T")) == [2, 1, 0, 0]
 }
 
 test "a player who only does as the hints say earns a star in every scene" {
@@ -246,8 +240,8 @@ test "scenes from files take the place of the game's own" {
   expect won.contains("Shelter at last, in 3 moves!") and won.contains("The Ford ★")
 
   warm = player.press(enter)
-  expect cells_of(warm, Square { column: 4, row: 0 }).0 == ['▏', 'S', '^']
-  expect cells_of(warm, Square { column: 5, row: 0 }).0 == [' ', 'A', ' ']
+  expect cells_seen(warm, Square { column: 4, row: 0 }).upper == ['▏', 'S', '^']
+  expect cells_seen(warm, Square { column: 5, row: 0 }).upper == [' ', 'A', ' ']
   expect player.press(up).contains("too hot")
   last = player.press(right)
   expect last.contains("in 0 moves!") and last.contains("Warm ★") and last.contains("The end.")
@@ -266,6 +260,6 @@ test "the longest title and story are shown whole, wherever the story's spaces a
   scene = samples.scene("Seventeen letters\n{story}\n@Hut")
   var player = Player { app: App.new([scene]) }
   screen = player.press("")
-  expect screen.lines()[19..22].join("").replace(" ", "") == story.replace(" ", "")
+  expect speech_seen(screen).replace(" ", "") == story.replace(" ", "")
   expect screen.contains("1 scene") and player.press(right).contains("1 Seventeen letters ★")
 }

@@ -6,14 +6,17 @@ import system { FakeDisk }
 import ./designs { Design }
 import ./grid { Square }
 import ./keystrokes { backspace, ctrl_s, delete, down, enter, escape, left, paste, right, tab, up }
-import ./players { cells_of, speech, traveler_seen }
 import ./samples { design, dry, ford, hot_water, shut, warm }
+import ./screens {
+  board_lines, cells_seen, draft_seen, full_size, help_seen, panel_seen, speech_seen, title_seen,
+  traveler_seen,
+}
 
 // A search is announced straight to the terminal. commands.tests looks at that.
 type Unwatched {}
 
 Unwatched is ScreenIo {
-  fn size(self) -> (Int, Int) { (80, 24) }
+  fn size(self) -> (Int, Int) { full_size }
   fn palette(self) -> colors.ColorSupport { :true_color }
   fn is_full_screen(self) -> Bool { true }
   fn hold(self) {}
@@ -27,7 +30,7 @@ Unwatched is ScreenIo {
 
 with ScreenIo = Unwatched {}, Fs, Disk, FileInfo, FileControl = FakeDisk.new()
 
-data Designer { shop: Workshop, file: SceneFile, session: ui.Session = ui.Session.new((80, 24)) }
+data Designer { shop: Workshop, file: SceneFile, session: ui.Session = ui.Session.new(full_size) }
 
 fn designer_of(file: Str) -> Designer {
   Designer { shop: Workshop.new(design(file)), file: scene_files.load_or_begin("scene.txt").1 }
@@ -50,7 +53,7 @@ test "a word is typed with suggestions, and laid only once it's listed" {
   expect typing.contains("[C] [O] [A] [_]")
   for line in ["COAL burns", "COAST ground", "COAT slides"] { expect typing.contains(line) }
   expect not typing.contains("CORK")
-  expect speech(designer.press(enter)) == "COA isn't in the word list."
+  expect speech_seen(designer.press(enter)) == "COA isn't in the word list."
 
   expect designer.press("{backspace.repeat(3)}hUt{enter}").contains("[H]│ U │ T")
   expect designer.shop.design == Design.untitled().with_word("HUT", Square { column: 0, row: 0 })
@@ -76,13 +79,14 @@ test "while a word is typed every letter types, and Esc gives it up" {
 
 test "a refused edit says why, and leaves nothing to undo" {
   var designer = designer_of(ford)
-  expect speech(designer.press("{down.repeat(3)} rock{enter}")) == "The ROCK would overlap the BAT."
-  expect speech(designer.press("{escape}{up.repeat(3)}{right.repeat(7)} elm{enter}"))
+  expect speech_seen(designer.press("{down.repeat(3)} rock{enter}"))
+    == "The ROCK would overlap the BAT."
+  expect speech_seen(designer.press("{escape}{up.repeat(3)}{right.repeat(7)} elm{enter}"))
     == "The ELM would go over the edge."
-  expect speech(designer.press("{escape}x")) == "There's no word here to remove."
-  expect speech(designer.press("{down}{left.repeat(7)}@"))
+  expect speech_seen(designer.press("{escape}x")) == "There's no word here to remove."
+  expect speech_seen(designer.press("{down}{left.repeat(7)}@"))
     == "The traveler would overlap the RIVER, and has to start on an empty square."
-  expect speech(designer.press("u")) == "There's nothing to undo."
+  expect speech_seen(designer.press("u")) == "There's nothing to undo."
   expect designer.shop.design == design(ford)
 
   _ = designer.press("q")
@@ -91,7 +95,7 @@ test "a refused edit says why, and leaves nothing to undo" {
 
 test "the traveler can't be put beside a fire" {
   var designer = designer_of(warm)
-  expect speech(designer.press("{down}{right.repeat(3)}@"))
+  expect speech_seen(designer.press("{down}{right.repeat(3)}@"))
     == "The traveler can't start beside a fire."
 }
 
@@ -106,22 +110,22 @@ test "the cursor can be seen on any square, and hides no letter, heat or travele
   var designer = designer_of(warm)
   screen = designer.press("{right.repeat(square.column)}{down.repeat(square.row)}")
   expect screen.count("[") == 1 and screen.count("]") == 1
-  expect traveler_seen(screen.lines()[2..6]) == Square { column: 4, row: 1 }
+  expect traveler_seen(screen) == Square { column: 4, row: 1 }
   expect screen.contains("[(I)]")
-    or cells_of(screen, square).0
+    or cells_seen(screen, square).upper
       == ['[', Char(["FIRESAND", "OAK^@HUT"][square.row][square.column]), ']']
 }
 
 test "water beside a fire looks hot, in the workshop and in play" {
   var designer = designer_of(hot_water)
   for keys in ["", "p"] {
-    lines = designer.press(keys).lines()
-    expect lines[4].contains("▏O   C^  E^  A^  N^") and lines[5].contains("~ ~  ~^ ~ ^  ~^ ~ ^")
+    [_, _, letters, patterns, ..] = board_lines(designer.press(keys)) else panic("there's no board")
+    expect letters.contains("▏O   C^  E^  A^  N^") and patterns.contains("~ ~  ~^ ~ ^  ~^ ~ ^")
   }
 
   aboard = designer.press(right.repeat(5))
-  expect traveler_seen(aboard.lines()[2..8]) == Square { column: 5, row: 1 }
-  expect speech(designer.press(right)) == "It's too hot to stand beside the burning FIRE."
+  expect traveler_seen(aboard) == Square { column: 5, row: 1 }
+  expect speech_seen(designer.press(right)) == "It's too hot to stand beside the burning FIRE."
 }
 
 test "q asks just while the design differs from the one that was opened or saved" {
@@ -165,7 +169,7 @@ test "a save that fails says so, and keeps the design and the old file" {
     else => file_details.chmod("scene.txt", 0o444)
   }
 
-  expect speech(designer.press("xs")).starts_with("I couldn't save: ")
+  expect speech_seen(designer.press("xs")).starts_with("I couldn't save: ")
   expect designer.shop.design == design(ford.replace("Hut", "..."))
   expect Fs.files.keys() == ["scene.txt"] and Fs.files["scene.txt"] == ford.bytes
   expect designer.press("q").contains("Quit without saving?")
@@ -176,7 +180,7 @@ test "whenever the power fails during a save, the file is the old scene or the n
   var designer = designer_of(ford)
   changes = each(0..=12)
   Disk.power_loss_after = changes
-  is_saved = speech(designer.press("xs")) == "Saved."
+  is_saved = speech_seen(designer.press("xs")) == "Saved."
   expect is_saved or changes < 12  // The choices have to reach the end of the save.
   Disk.restart(each(0..10))
   file = io.read_text("scene.txt")
@@ -240,7 +244,7 @@ test "whatever others do to the file, s asks just when it would replace what it 
 
     screen = designer.press(key)
     if saves {
-      expect scene_file() == designer.shop.design.file_text() and speech(screen) == "Saved."
+      expect scene_file() == designer.shop.design.file_text() and speech_seen(screen) == "Saved."
       seen = scene_file()
       if is_unseen { replaced += 1 }
     } else {
@@ -261,7 +265,7 @@ test "a file that can't be read is left alone, though it could be written" {
   file_details.chmod("scene.txt", 0o200)
   refused = designer.press(last)
   expect scene_file() == dry
-  expect speech(refused) == "I couldn't save: the file can't be read: access is denied."
+  expect speech_seen(refused) == "I couldn't save: the file can't be read: access is denied."
   expect designer.press("q").contains("Quit without saving?")
 }
 
@@ -279,7 +283,7 @@ test "while s is asking, only its answers do anything, and going back loses noth
 
 test "a save that's declined doesn't leave the last one's word on the screen" {
   var designer = designer_of(ford)
-  expect speech(designer.press("s")) == "Saved."
+  expect speech_seen(designer.press("s")) == "Saved."
   io.save("scene.txt", dry)
   for key in ["s", "n"] { expect not designer.press(key).contains("Saved.") }
 }
@@ -287,7 +291,7 @@ test "a save that's declined doesn't leave the last one's word on the screen" {
 test "s doesn't wait to read a pipe that has taken the file's name" {
   var designer = designer_of(ford)
   file_details.make_pipe("scene.txt", 0o600)
-  expect speech(designer.press("s")).contains("the file can't be read: it's a pipe")
+  expect speech_seen(designer.press("s")).contains("the file can't be read: it's a pipe")
 }
 
 test "a new file gets the usual permissions, and an old one keeps its own" {
@@ -295,14 +299,14 @@ test "a new file gets the usual permissions, and an old one keeps its own" {
   _ = designer.press("s")
   expect file_details.metadata("scene.txt", follow: true)?.mode == 0o644
   file_details.chmod("scene.txt", 0o600)
-  expect speech(designer.press("xs")) == "Saved."
+  expect speech_seen(designer.press("xs")) == "Saved."
   expect file_details.metadata("scene.txt", follow: true)?.mode == 0o600
 }
 
 test "a scene with no way is mended, played, saved, and brought back by undo" {
   var designer = designer_of(dry)
   refused = designer.press("p")
-  expect speech(refused) == "There's no way to shelter in this scene."
+  expect speech_seen(refused) == "There's no way to shelter in this scene."
     and refused.contains("Workshop")
 
   trial = designer.press("{down.repeat(4)}{right.repeat(3)}x coat{enter}p")
@@ -311,7 +315,7 @@ test "a scene with no way is mended, played, saved, and brought back by undo" {
 
   back = designer.press(escape)
   expect back.contains("B │ A │ T") and back.contains("[C]│ O │ A │ T")
-  expect speech(back) == "This scene is par 3." and Fs.files.is_empty()
+  expect speech_seen(back) == "This scene is par 3." and Fs.files.is_empty()
   _ = designer.press("s")
   expect io.read_text("scene.txt") == ford
 
@@ -323,7 +327,8 @@ test "p stays in the workshop if it can't tell" {
   set_time_limit(120s)
   var designer = designer_of(shut)
   for keys in ["p", "p".repeat(29), "{down}p", "t II{enter}p"] {
-    expect speech(designer.press(keys)).starts_with("I can't tell") and designer.shop.trial is none
+    expect speech_seen(designer.press(keys)).starts_with("I can't tell")
+      and designer.shop.trial is none
   }
 }
 
@@ -332,7 +337,7 @@ test "p's verdict outlasts a new title, and follows a removal and its undo" {
   expect designer.press("p oo  ").contains("Moves 1  Par 3")
   retitled = designer.press("{escape}t II{enter}p")
   expect retitled.contains("PLACE   The Ford II") and retitled.contains("Moves 0  Par 3")
-  expect speech(designer.press("{escape}xp")) == "There's no way to shelter in this scene."
+  expect speech_seen(designer.press("{escape}xp")) == "There's no way to shelter in this scene."
   expect designer.press("up").contains("Par 3")
 }
 
@@ -364,25 +369,9 @@ test "no keys in a trial touch the design, its undo or its file" {
   expect designer.shop.design == design(ford)
 }
 
-fn title_seen(screen: Str) -> Text {
-  screen.lines()[0].trim().trim_prefix("ONE LETTER OUT OF PLACE").trim_suffix("Workshop").trim()
-}
-
-// Returns the draft and its cursor just as they're drawn, with every space.
-fn draft_seen(screen: Str) -> Text {
-  screen.lines()[19..22].map(line => "{line.pad_end(80)[1..79]}").join("").trim_end()
-}
-
-// Returns what's beside the board, on one line.
-fn panel_seen(screen: Str) -> Text {
-  rows =
-    screen.lines()[2..19].map(line => line.pad_end(80).char_list()[59..].map(c => "{c}").join(""))
-  rows.join(" ").words().list().join(" ")
-}
-
 test "t and w are on the screen with the other keys" {
   var designer = designer_of(ford)
-  expect designer.press("").lines()[23].trim()
+  expect help_seen(designer.press(""))[1]
     == "t edit title  w edit story  u undo  p check and play  s save  q quit"
 }
 
@@ -393,7 +382,7 @@ test "Esc, and Enter on text that hasn't changed, aren't edits" {
   expect designer.press(escape) == before and title_seen(before) == "The Ford"
   expect designer.press("w{each(down, right, "{backspace}.")}{enter}") == before
   expect designer.shop.cursor == Square { column: 0, row: 0 }
-  expect speech(designer.press("u")) == "There's nothing to undo."
+  expect speech_seen(designer.press("u")) == "There's nothing to undo."
   _ = designer.press("q")
   expect designer.session.has_quit()
 }
@@ -401,10 +390,10 @@ test "Esc, and Enter on text that hasn't changed, aren't edits" {
 test "u takes back a story, a removal and a title in turn" {
   var designer = designer_of(ford)
   expect title_seen(designer.press("t II{enter}")) == "The Ford II"
-  expect speech(designer.press("xw{backspace}!{enter}")) == "I need something that floats!"
+  expect speech_seen(designer.press("xw{backspace}!{enter}")) == "I need something that floats!"
 
   first = designer.press("u")
-  expect speech(first) == "I need something that floats." and not first.contains("[H]")
+  expect speech_seen(first) == "I need something that floats." and not first.contains("[H]")
   second = designer.press("u")
   expect second.contains("[H]│ U │ T") and title_seen(second) == "The Ford II"
   expect title_seen(designer.press("u")) == "The Ford"
@@ -421,7 +410,7 @@ test "p plays with the new title and story, and there t and w do nothing" {
   )
   trial = designer.press("t II{enter}{keys}p")
   expect trial.contains("PLACE   The Ford II") and trial.contains("1 The Ford II")
-  expect trial.contains("Par 3") and speech(trial) == story
+  expect trial.contains("Par 3") and speech_seen(trial) == story
   expect designer.press("t") == trial and designer.press("w") == trial
   expect designer.press("{escape}q").contains("Quit without saving?")
   _ = designer.press("y")
@@ -431,7 +420,7 @@ test "p plays with the new title and story, and there t and w do nothing" {
 test "t and w are just letters in a word for the board" {
   var designer = designer_of(Design.untitled().file_text())
   screen = designer.press(" tower{enter}")
-  expect title_seen(screen) == "Untitled" and speech(screen) == ""
+  expect title_seen(screen) == "Untitled" and speech_seen(screen) == ""
   expect designer.shop.design == Design.untitled().with_word("TOWER", Square { column: 0, row: 0 })
 }
 
@@ -499,6 +488,6 @@ test "q asks before it loses a draft, if the terminal has become too small to sh
   before = designer.press("t II")
   designer.session.resize((40, 10))
   expect designer.press("q").contains("Quit without saving?")
-  designer.session.resize((80, 24))
+  designer.session.resize(full_size)
   expect designer.press("n") == before
 }

@@ -1,34 +1,13 @@
 // These tests run the real main on a simulated machine, which has a disk.
 import random
 import server/scenarios {
-  CommandResult, HostProcess, becomes_true, read_file, remove_file, run_command, start_command,
-  wait, write_file,
+  CommandResult, HostProcess, read_file, remove_file, run_command, start_command, write_file,
 }
 import ./built_in { BuiltIn }
 import ./keystrokes { alt, backspace, ctrl_c, ctrl_h, down, enter, escape, left, right, up }
-import ./main
+import ./machine { screen_of, type_and_pause, type_until, with_samples }
 import ./samples
-import ./screens { frame_of, invisible_letters }
-
-// Runs a test's commands on a simulated machine that has the sample files.
-fn with_samples(commands: fn()) {
-  scenarios.run(
-    main.main,
-    autostart: false,
-    files: [
-      ("ford.txt", samples.ford),
-      ("yard.txt", samples.yard),
-      ("warm.txt", samples.warm),
-      ("dry.txt", samples.dry),
-      ("typo.txt", samples.typo),
-      ("shut.txt", samples.shut),
-      ("hot.txt", samples.hot),
-      ("still.txt", samples.still),
-      ("folder/empty.txt", ""),
-    ],
-    commands,
-  )
-}
+import ./screens { invisible_letters }
 
 test "--check prints each file's par" with scenarios {
   with_samples(() => {
@@ -72,19 +51,11 @@ test "--check takes any number of files but none" with scenarios {
   })
 }
 
-fn screen_of(program: HostProcess) -> Text { frame_of(program.terminal_output()).text() }
-
-// Types the keys, and waits for the screen to show the text.
-fn press(program: HostProcess, keys: Str, expected: Str) {
-  program.type_text(keys)
-  expect becomes_true(1s, () => screen_of(program).contains(expected))
-}
-
 test "files are played in the order that they're given, up to seven" with scenarios {
   with_samples(() => {
     game = start_command("ford.txt {"warm.txt ".repeat(5)} yard.txt", has_terminal: true)
-    press(game, "", "I need something that floats.")
-    press(game, "7", "PLACE   The Yard")
+    type_until(game, "", "I need something that floats.")
+    type_until(game, "7", "PLACE   The Yard")
     game.type_text("q")
     expect game.wait_for_exit(1s) == 0
 
@@ -109,7 +80,7 @@ test "--edit opens a well-formed file whatever its verdict, or begins a new one"
   with_samples(() => {
     (file, title) = each(("dry.txt", "The Ford"), ("shut.txt", "The Yard"), ("new.txt", "Untitled"))
     workshop = start_command("--edit {file}", has_terminal: true)
-    press(workshop, "", title)
+    type_until(workshop, "", title)
     workshop.type_text("q")
     expect workshop.wait_for_exit(1s) == 0
   })
@@ -130,7 +101,7 @@ test "--edit refuses a bad or unreadable file, and any other argument" with scen
 test "a new scene is designed, saved and checked" with scenarios {
   with_samples(() => {
     workshop = start_command("--edit new.txt", has_terminal: true)
-    press(workshop, " hut{enter}", "[H]")
+    type_until(workshop, " hut{enter}", "[H]")
     expect read_file("new.txt") is none
     workshop.type_text("sq")
     expect workshop.wait_for_exit(1s) == 0
@@ -143,9 +114,9 @@ test "a new scene is designed, saved and checked" with scenarios {
 test "a scene can't be saved in a folder that's missing" with scenarios {
   with_samples(() => {
     workshop = start_command("--edit missing/new.txt", has_terminal: true)
-    press(workshop, " hut{enter}s", "I couldn't save: no such file or folder.")
+    type_until(workshop, " hut{enter}s", "I couldn't save: no such file or folder.")
     expect screen_of(workshop).contains("[H]│ U │ T")
-    press(workshop, "q", "Quit without saving?")
+    type_until(workshop, "q", "Quit without saving?")
     workshop.type_text("y")
     expect workshop.wait_for_exit(1s) == 0 and read_file("missing/new.txt") is none
   })
@@ -155,9 +126,9 @@ test "a new scene is given a title and a story, saved and played" with scenarios
   with_samples(() => {
     story = "I just want a quiet, dry spot by 6."
     workshop = start_command("--edit new.txt", has_terminal: true)
-    press(workshop, " hut{enter}t", "Untitled_")
-    press(workshop, "{backspace.repeat(8)}Squatter's Hut{enter}", "PLACE   Squatter's Hut")
-    press(workshop, "w{story}{enter}", "{story}\n")
+    type_until(workshop, " hut{enter}t", "Untitled_")
+    type_until(workshop, "{backspace.repeat(8)}Squatter's Hut{enter}", "PLACE   Squatter's Hut")
+    type_until(workshop, "w{story}{enter}", "{story}\n")
     expect read_file("new.txt") is none
     workshop.type_text("sq")
     expect workshop.wait_for_exit(1s) == 0
@@ -166,7 +137,7 @@ test "a new scene is given a title and a story, saved and played" with scenarios
 
     game = start_command("new.txt", has_terminal: true)
     for text in ["PLACE   Squatter's Hut", "1 Squatter's Hut", story, "Par 0"] {
-      press(game, "", text)
+      type_until(game, "", text)
     }
 
     game.type_text("q")
@@ -177,7 +148,7 @@ test "a new scene is given a title and a story, saved and played" with scenarios
 test "a story that's erased is saved as an empty line" with scenarios {
   with_samples(() => {
     workshop = start_command("--edit ford.txt", has_terminal: true)
-    press(workshop, "w{backspace.repeat(29)}{enter}s", "Saved.")
+    type_until(workshop, "w{backspace.repeat(29)}{enter}s", "Saved.")
     workshop.type_text("q")
     expect workshop.wait_for_exit(1s) == 0
     expect read_file("ford.txt") == samples.ford.replace("I need something that floats.", "")
@@ -188,28 +159,20 @@ test "a story that's erased is saved as an empty line" with scenarios {
 test "Ctrl-C ends the workshop without asking, even while a title is being written" with scenarios {
   with_samples(() => {
     workshop = start_command("--edit ford.txt", has_terminal: true)
-    press(workshop, "xt II", "The Ford II_")
+    type_until(workshop, "xt II", "The Ford II_")
     workshop.type_text(ctrl_c)
     expect workshop.wait_for_exit(1s) == 130 and read_file("ford.txt") == samples.ford
   })
 }
 
-// Types the keys, and returns the screen after a pause that's long enough to part an Esc from the
-// next key.
-fn screen_after(program: HostProcess, keys: Str) -> Text {
-  program.type_text(keys)
-  wait(100ms)
-  screen_of(program)
-}
-
 test "Alt-Backspace and Alt-B leave a story being written, and Esc gives it up" with scenarios {
   with_samples(() => {
     workshop = start_command("--edit ford.txt", has_terminal: true)
-    press(workshop, "w I see two cars", "cars_")
-    screen = screen_after(workshop, "{alt(backspace)}{alt("b")}axes")
+    type_until(workshop, "w I see two cars", "cars_")
+    screen = type_and_pause(workshop, "{alt(backspace)}{alt("b")}axes")
     expect read_file("ford.txt") == samples.ford and screen.contains("[H]│ U │ T")
     expect screen.contains("I need something that floats. I see two carsaxes_")
-    expect not screen_after(workshop, escape).contains("cars")
+    expect not type_and_pause(workshop, escape).contains("cars")
     workshop.type_text("q")
     expect workshop.wait_for_exit(1s) == 0
   })
@@ -218,8 +181,8 @@ test "Alt-Backspace and Alt-B leave a story being written, and Esc gives it up" 
 test "Alt-R doesn't restart a scene while a letter is being chosen" with scenarios {
   with_samples(() => {
     game = start_command("", has_terminal: true)
-    press(game, " r  ", "Moves 1")
-    screen = screen_after(game, " {alt("r")}")
+    type_until(game, " r  ", "Moves 1")
+    screen = type_and_pause(game, " {alt("r")}")
     expect screen.contains("choose a letter") and screen.contains("Moves 1")
   })
 }
@@ -243,9 +206,9 @@ table Screen | command: Str          | keys: Str       | sign: Str {
 fn Screen.open(self) -> HostProcess {
   write_file("still.txt", samples.still)
   program = start_command(@command, has_terminal: true)
-  press(program, "", "Still")
+  type_until(program, "", "Still")
   if self is :replacing { write_file("still.txt", samples.ford) }
-  expect screen_after(program, @keys).contains(@sign)
+  expect type_and_pause(program, @keys).contains(@sign)
   program
 }
 
@@ -259,7 +222,7 @@ test "a key that's pressed with Alt does nothing, on any screen" with scenarios 
 
     // Some terminals put the Alt inside an arrow's sequence.
     for key in prefixed + ["\x1b[1;3A", "\x1b[1;3B", "\x1b[1;3C", "\x1b[1;3D"] {
-      expect (key, screen_after(program, key)) == (key, screen)
+      expect (key, type_and_pause(program, key)) == (key, screen)
     }
 
     expect program.exit_code() is none and read_file("still.txt") == file
@@ -269,14 +232,14 @@ test "a key that's pressed with Alt does nothing, on any screen" with scenarios 
 test "Ctrl-H erases the last character of a story" with scenarios {
   with_samples(() => {
     workshop = start_command("--edit ford.txt", has_terminal: true)
-    press(workshop, "w I see two carsaxes{ctrl_h}", "I see two carsaxe_")
+    type_until(workshop, "w I see two carsaxes{ctrl_h}", "I see two carsaxe_")
   })
 }
 
 test "Ctrl-H does what Backspace does, on every screen" with scenarios {
   with_samples(() => {
     screen = each(Screen.all)
-    expect screen_after(screen.open(), ctrl_h) == screen_after(screen.open(), backspace)
+    expect type_and_pause(screen.open(), ctrl_h) == type_and_pause(screen.open(), backspace)
   })
 }
 
@@ -284,30 +247,31 @@ test "s asks before it replaces a row that was added elsewhere" with scenarios {
   with_samples(() => {
     longer = "{samples.ford}.........\n"
     workshop = start_command("--edit ford.txt", has_terminal: true)
-    press(workshop, "x", "Workshop")
+    type_until(workshop, "x", "Workshop")
     write_file("ford.txt", longer)
-    asking = screen_after(workshop, "ss")
+    asking = type_and_pause(workshop, "ss")
     expect read_file("ford.txt") == longer and asking.contains("Replace the file?")
-    press(workshop, "nq", "Quit without saving?")
+    type_until(workshop, "nq", "Quit without saving?")
     expect read_file("ford.txt") == longer
 
-    press(workshop, "nsy", "Saved.")
+    type_until(workshop, "nsy", "Saved.")
     expect read_file("ford.txt") == samples.ford.replace("Hut", "...")
-    expect screen_after(workshop, "us").contains("Saved.") and read_file("ford.txt") == samples.ford
+    expect type_and_pause(workshop, "us").contains("Saved.")
+      and read_file("ford.txt") == samples.ford
   })
 }
 
 test "a new scene's s asks about a file that has appeared, until that's deleted" with scenarios {
   with_samples(() => {
     workshop = start_command("--edit new.txt", has_terminal: true)
-    press(workshop, "", "Untitled")
+    type_until(workshop, "", "Untitled")
     write_file("new.txt", samples.ford)
-    press(workshop, "s", "Replace the file?")
-    expect not screen_after(workshop, escape).contains("Replace the file?")
+    type_until(workshop, "s", "Replace the file?")
+    expect not type_and_pause(workshop, escape).contains("Replace the file?")
     expect read_file("new.txt") == samples.ford
 
     remove_file("new.txt")
-    press(workshop, "s", "Saved.")
+    type_until(workshop, "s", "Saved.")
     expect read_file("new.txt") == "Untitled\n\n{"..............\n".repeat(7)}@.............\n"
   })
 }
@@ -334,8 +298,8 @@ test "after any edits p agrees with --check, and searches just if the map differ
     workshop = start_command("--edit ford.txt", has_terminal: true)
     var rng = random.new(each(1, 2)), searched = "", searches = 0, verdicts = Set<Text>()
     for _ in 0..40 {
-      _ = screen_after(workshop, edits[rng.below(edits.size)] + escape)
-      screen = screen_after(workshop, "spp")
+      _ = type_and_pause(workshop, edits[rng.below(edits.size)] + escape)
+      screen = type_and_pause(workshop, "spp")
       if saved_map("ford.txt") != searched { searches += 1 }
       searched = saved_map("ford.txt")
       expect workshop.terminal_output().count("Searching") == searches
@@ -343,7 +307,7 @@ test "after any edits p agrees with --check, and searches just if the map differ
       verdict = "{run_command("--check ford.txt").stdout.trim().trim_prefix("ford.txt: ")}"
       expect screen.lower_ascii().contains(verdict)
       verdicts.add(verdict)
-      _ = screen_after(workshop, escape)
+      _ = type_and_pause(workshop, escape)
     }
 
     expect verdicts.size > 1
@@ -354,7 +318,7 @@ test "with TERM=xterm, no letter in the seven scenes has its background's color"
   with_samples(() => {
     game = start_command("", has_terminal: true)
     for index, scene in BuiltIn.all {
-      press(game, "{index + 1}", "PLACE   {scene.title}")
+      type_until(game, "{index + 1}", "PLACE   {scene.title}")
       expect invisible_letters(game.terminal_output()) == ""
     }
   })

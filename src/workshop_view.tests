@@ -1,4 +1,3 @@
-import colors
 import file_details
 import io
 import random
@@ -6,43 +5,14 @@ import system { FakeDisk }
 import ./designs { Design }
 import ./grid { Square }
 import ./keystrokes { backspace, ctrl_s, delete, down, enter, escape, left, paste, right, tab, up }
+import ./players { Unwatched, designer_of }
 import ./samples { design, dry, ford, hot_water, shut, warm }
 import ./screens {
   board_lines, cells_seen, draft_seen, full_size, help_seen, panel_seen, speech_seen, title_seen,
   traveler_seen,
 }
 
-// A search is announced straight to the terminal. commands.tests looks at that.
-type Unwatched {}
-
-Unwatched is ScreenIo {
-  fn size(self) -> (Int, Int) { full_size }
-  fn palette(self) -> colors.ColorSupport { :true_color }
-  fn is_full_screen(self) -> Bool { true }
-  fn hold(self) {}
-  fn release(self) {}
-  fn draw(self, _text: Str) -> ScreenIo.draw { :done }
-  fn write(self, _text: Str) {}
-  fn read(self, _max_bytes: Size) -> ScreenIo.read { :closed }
-  fn wait_for_resize(self) -> ScreenIo.wait_for_resize { :resized }
-  fn suspend(self) -> ScreenIo.suspend { :unavailable }
-}
-
 with ScreenIo = Unwatched {}, Fs, Disk, FileInfo, FileControl = FakeDisk.new()
-
-data Designer { shop: Workshop, file: SceneFile, session: ui.Session = ui.Session.new(full_size) }
-
-fn designer_of(file: Str) -> Designer {
-  Designer { shop: Workshop.new(design(file)), file: scene_files.load_or_begin("scene.txt").1 }
-}
-
-// Returns the text on the screen after these keys are typed, as if with a pause after each Esc.
-fn Designer.press(edit self, keys: Str) -> Text {
-  @session.send_keys(keys, uses_alt: false)
-  @session
-    .render((edit provider) => with ui.View = edit provider { show(edit @shop, edit @file) })
-    .text()
-}
 
 test "a word is typed with suggestions, and laid only once it's listed" {
   var designer = designer_of(Design.untitled().file_text())

@@ -10,78 +10,44 @@ fn first_hint(current: Game) -> Hint {
   hinter.find(current)
 }
 
-// Does the first thing that a hint says, as a player would who asks again at every step.
-fn follow_hint(edit current: Game, edit hinter: Hinter) {
-  hint = hinter.find(current)
-  if hint.walk.first() is some((_, direction)) { return current.play(:step(direction)) }
-  match hint.advice {
-    :shift(shift) => current.play(:shift(shift))
-    :undo(count) => {
-      for _ in 0..count {
-        expect solution(current.board) is none
-        expect current.undo()
-      }
-
-      expect solution(current.board) is not none
-    }
-    :finish | :push(_, _) | :sail(_, _) => panic("that advice needs a step")
-  }
-}
-
-fn follow_hints(edit current: Game) {
-  var hinter = Hinter.new(current.scene)
+// Goes to shelter as a player would who asks for a hint at every step. None may say to undo.
+fn go_by_hints(edit current: Game, edit hinter: Hinter) {
   for _ in 0..200 {
     if current.board.is_won() { return }
-    follow_hint(edit current, edit hinter)
+    hint = hinter.find(current)
+    match (hint.walk.first(), hint.advice) {
+      (some((_, direction)), _) => current.play(:step(direction))
+      (none, :shift(shift)) => current.play(:shift(shift))
+      else => panic("the way was lost")
+    }
   }
 
   panic("the hints go around in circles")
 }
 
-test "following the hints solves each scene at par" {
-  set_time_limit(120s)
-  var current = Game.new(each(BuiltIn.all).scene())
-  follow_hints(edit current)
-  expect current.moves() == current.scene.fewest_moves
-}
+fn moves_left(position: Board) -> Size? { moves_to_win(position, try solution(position)) }
 
-test "the hints lead to shelter after any wandering" {
-  set_time_limit(120s)
-  var current = Game.new(each(BuiltIn.all).scene()), rng = random.new(each(1, 2, 3))
-  for _ in 0..12 {
-    actions = every_action(current.board).filter(action => action is :shift(_))
-    allowed = actions.filter(
-      action => {
-        _ = current.board.play(action)
-        true
-      } catch _ {
-        false
-      }
-    )
-    if rng.choice(allowed) is some(action) { current.play(action) }
-    for _ in 0..20 {
-      current.play(:step(Direction.all[rng.below(4)])) catch _ {}
+fn offered_actions(position: Board) -> List<Action> {
+  var actions = Direction.all.map(direction => Action.step(direction))
+  for thing in 0..position.things.size {
+    for tile in tiles.of_word(position, thing) {
+      actions += position.shifts_of(thing, tile.offset).map(shift => Action.shift(shift))
     }
   }
 
-  follow_hints(edit current)
+  actions
 }
 
-test "a dead end is reported, with the number of moves to take back" {
-  // The NAIL is pushed to the edge, where it can never grow.
-  var current = Game.new(BuiltIn.desert.scene())
-  for _ in 0..4 { current.play(:step(:right)) }
-  expect first_hint(current) == Hint { advice: :undo(1) }
-}
-
-test "moves that were made after the mistake are counted too" {
-  // The PLAN is pushed into a corner, and only then made a PLANK.
-  var current = Game.new(BuiltIn.castle.scene())
-  for direction in [Direction.right, :up, :left] { current.play(:step(direction)) }
-  current.play(:step(:right))
-  peak = current.board.things.find_where(thing => thing.word.text() == "PEAK") else panic("no PEAK")
-  current.play(:shift(current.board.shifts_of(peak, 3)[0]))
-  expect first_hint(current) == Hint { advice: :undo(2) }
+// Makes up to this many moves at random, and stays out of any shelter.
+fn wander(edit current: Game, edit rng: random.Rng, moves: Size) {
+  goal = current.moves() + moves
+  for _ in 0..40 * moves {
+    if current.moves() == goal { return }
+    actions = offered_actions(current.board)
+    var next = copy current
+    next.play(actions[rng.below(actions.size)]) catch _ { continue }
+    if not next.board.is_won() { current = next }
+  }
 }
 
 // Returns a game for each position that a player can get into and still play on from. Boards that
@@ -109,18 +75,60 @@ fn every_position(scene: Scene) -> List<Game> {
   games
 }
 
-fn offered_actions(position: Board) -> List<Action> {
-  var actions = Direction.all.map(direction => Action.step(direction))
-  for thing in 0..position.things.size {
-    for tile in tiles.of_word(position, thing) {
-      actions += position.shifts_of(thing, tile.offset).map(shift => Action.shift(shift))
+test "following the hints solves each scene at par" {
+  set_time_limit(120s)
+  var current = Game.new(each(BuiltIn.all).scene()), hinter = Hinter.new(current.scene)
+  go_by_hints(edit current, edit hinter)
+  expect current.moves() == current.scene.fewest_moves
+}
+
+test "the hints lead to shelter after any wandering" {
+  set_time_limit(120s)
+  var current = Game.new(each(BuiltIn.all).scene()), rng = random.new(each(1, 2, 3))
+  for _ in 0..12 {
+    actions = every_action(current.board).filter(action => action is :shift(_))
+    allowed = actions.filter(
+      action => {
+        _ = current.board.play(action)
+        true
+      } catch _ {
+        false
+      }
+    )
+    if rng.choice(allowed) is some(action) { current.play(action) }
+    for _ in 0..20 {
+      current.play(:step(Direction.all[rng.below(4)])) catch _ {}
     }
   }
 
-  actions
+  var hinter = Hinter.new(current.scene)
+  if hinter.find(current).advice is :undo(count) {
+    for _ in 0..count {
+      expect solution(current.board) is none
+      expect current.undo()
+    }
+  }
+
+  expect solution(current.board) is not none
+  go_by_hints(edit current, edit hinter)
 }
 
-fn moves_left(position: Board) -> Size? { moves_to_win(position, try solution(position)) }
+test "a dead end is reported, with the number of moves to take back" {
+  // The NAIL is pushed to the edge, where it can never grow.
+  var current = Game.new(BuiltIn.desert.scene())
+  for _ in 0..4 { current.play(:step(:right)) }
+  expect first_hint(current) == Hint { advice: :undo(1) }
+}
+
+test "moves that were made after the mistake are counted too" {
+  // The PLAN is pushed into a corner, and only then made a PLANK.
+  var current = Game.new(BuiltIn.castle.scene())
+  for direction in [Direction.right, :up, :left] { current.play(:step(direction)) }
+  current.play(:step(:right))
+  peak = current.board.things.find_where(thing => thing.word.text() == "PEAK") else panic("no PEAK")
+  current.play(:shift(current.board.shifts_of(peak, 3)[0]))
+  expect first_hint(current) == Hint { advice: :undo(2) }
+}
 
 test "from every position of every scene, a hint leads one move nearer to shelter" {
   set_time_limit(120s)
@@ -159,18 +167,6 @@ test "no search of a built-in scene is cut short, even a second look" {
   }
 }
 
-// Makes up to this many moves at random, and stays out of any shelter.
-fn wander(edit current: Game, edit rng: random.Rng, moves: Size) {
-  goal = current.moves() + moves
-  for _ in 0..40 * moves {
-    if current.moves() == goal { return }
-    actions = offered_actions(current.board)
-    var next = copy current
-    next.play(actions[rng.below(actions.size)]) catch _ { continue }
-    if not next.board.is_won() { current = next }
-  }
-}
-
 test "however small the limit, a hint to undo leads to one with a way, and that leads to shelter" {
   set_time_limit(120s)
   var rng = random.new(each(1, 2)), doubts = Set<Doubt?>()
@@ -190,16 +186,7 @@ test "however small the limit, a hint to undo leads to one with a way, and that 
       for _ in 0..count { expect current.undo() }
     }
 
-    for steps in 0..=200 {
-      if current.board.is_won() { break }
-      if steps == 200 { panic("the hints go around in circles") }
-      hint = hinter.find(current)
-      match (hint.walk.first(), hint.advice) {
-        (some((_, direction)), _) => current.play(:step(direction))
-        (none, :shift(shift)) => current.play(:shift(shift))
-        else => panic("the way was lost")
-      }
-    }
+    go_by_hints(edit current, edit hinter)
   }
 
   expect doubts.has(none) and doubts.has(:about_way) and doubts.has(:about_count)

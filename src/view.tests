@@ -8,6 +8,25 @@ import ./samples
 import ./screens { cells_seen, letters_seen, row_seen, speech_seen, traveler_seen }
 import ./words { Word }
 
+fn letters_on(position: board.Board) -> List<u8> {
+  position.things.flat_map(thing => copy thing.word.letters()).sorted()
+}
+
+// Returns the keys that walk the path of the hint that's showing, and then make any shift.
+fn hinted_keys(app: App) -> List<Text> {
+  :showing(hint) = app.help else panic("no hint is showing")
+  var keys = hint.walk.map(((_, direction)) => "{arrow_key(direction)}")
+  if hint.advice is :shift(_) { keys += [" ", " ", " "] }
+  keys
+}
+
+// Asks for a hint and does as it says, and returns the screen after each key.
+fn Player.screens_along_hint(edit self) -> List<Text> {
+  var seen: List<Text> = [@press("hh")]
+  for key in hinted_keys(@app) { seen.push(@press(key)) }
+  seen
+}
+
 test "the first screen has the scene, its story and the keys" {
   screen = screen_after("")
   expect screen.contains("The Brook") and screen.contains("Moves 0  Par 2")
@@ -78,7 +97,7 @@ test "a win that's one move over par earns no star" {
 
   // The NAIL is pushed one square for nothing.
   _ = player.press("2{right}{right}")
-  while not player.app.game.board.is_won() { _ = player.follow_hint() }
+  while not player.app.game.board.is_won() { _ = player.screens_along_hint() }
   screen = player.press("")
   expect screen.contains("Moves 4  Par 3") and screen.contains("Just Deserts ✓")
 }
@@ -130,10 +149,6 @@ test "the guide has the rules and every word, and closes to the same scene" {
   expect player.press(escape) == screen_after("")
 }
 
-fn letters_on(position: board.Board) -> List<u8> {
-  position.things.flat_map(thing => copy thing.word.letters()).sorted()
-}
-
 test "no keys lose a letter or the traveler, or break the screen" {
   set_time_limit(120s)
   keys = [up, down, left, right, up, " ", " ", " ", "hh", "hh   ", escape, "u", "?", "o", "s"]
@@ -150,17 +165,6 @@ test "no keys lose a letter or the traveler, or break the screen" {
   }
 }
 
-// Walks the hint's path a step at a time, then makes any shift, and returns the screen after each
-// key.
-fn Player.follow_hint(edit self) -> List<Text> {
-  var screens: List<Text> = [@press("hh")]
-  :showing(hint) = @app.help else panic("no hint is showing")
-  var keys = hint.walk.map(((_, direction)) => arrow_key(direction))
-  if hint.advice is :shift(_) { keys += [" ", " ", " "] }
-  for key in keys { screens.push(@press(key)) }
-  screens
-}
-
 test "every letter can be seen once, all along each scene's solution" {
   set_time_limit(120s)
   choice = each(BuiltIn.all)
@@ -168,7 +172,7 @@ test "every letter can be seen once, all along each scene's solution" {
   var player = Player.new()
   _ = player.press("{Int(choice) + 1}")
   for _ in 0..=choice.scene().fewest_moves {
-    for screen in player.follow_hint() {
+    for screen in player.screens_along_hint() {
       expect letters_seen(screen, start.grid) == letters_on(start)
     }
   }
@@ -177,7 +181,7 @@ test "every letter can be seen once, all along each scene's solution" {
 test "the cursor hides nothing, even where a boat and the traveler are on the water" {
   var player = Player.new()
   _ = player.press("3")
-  for _ in 0..each(5, 6) { _ = player.follow_hint() }
+  for _ in 0..each(5, 6) { _ = player.screens_along_hint() }
   position = copy player.app.game.board
   expect position.things.any(thing => thing.is_afloat(position.things))
 
@@ -216,9 +220,7 @@ test "a player who only does as the hints say earns a star in every scene" {
     expect player.app.game.scene == scene
     while not player.app.game.board.is_won() {
       expect not player.press("hh").contains("…")
-      :showing(hint) = player.app.help else panic("no hint is showing")
-      keys = hint.walk.map(((_, direction)) => arrow_key(direction)).join("")
-      _ = player.press(if hint.advice is :shift(_) { "{keys}   " } else { keys })
+      _ = player.press(hinted_keys(player.app).join(""))
       expect player.app.game.moves() <= scene.fewest_moves
       player.session.advance(roll_time)
     }

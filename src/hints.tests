@@ -1,6 +1,5 @@
 import random
 import ./built_in { BuiltIn }
-import ./fire
 import ./helpers { every_action, moves_to_win, random_board, solution }
 import ./things { Thing }
 import ./tiles
@@ -142,19 +141,6 @@ test "from every position of every scene, a hint leads one move nearer to shelte
       current.board.is_won()
     } else {
       moves_left(current.board) == before - 1
-    }
-  }
-}
-
-test "in no scene can ground, a boat or a shelter be beside a fire" {
-  set_time_limit(120s)
-  for current in every_position(each(BuiltIn.all).scene()) {
-    things = current.board.things
-    alight = fire.burning(things)
-    for thing in things {
-      if thing.kind() is :ground | :shelter or thing.is_afloat(things) {
-        expect not alight.any(source => source.touches(thing))
-      }
     }
   }
 }

@@ -1,6 +1,6 @@
 import random
 import ./helpers { picture, word }
-import ./samples { design, dry, ford, hot, typo, warm }
+import ./samples { design, no_boat, ford, bad_start, bad_word, hot_sand }
 
 test "a file has a title, a story and a map" {
   found = read(ford)
@@ -50,8 +50,8 @@ test complaint {
   "T\n\n.Hut"               => "the map has no @ for the traveler"
   "T\n\n@Hut\n...@"         => "line 4: there's more than one traveler"
   "T\n\nFireHay\n......@"   => "line 4: the traveler is beside a fire"
-  typo                      => "line 7: COLT isn't in the word list"
-  hot                       => "line 4: the traveler is beside a fire"
+  bad_word                  => "line 7: COLT isn't in the word list"
+  bad_start                 => "line 4: the traveler is beside a fire"
 }
 
 test "a damaged file is read or refused, and a complaint is one printable line" (
@@ -71,7 +71,8 @@ test "a new design is an empty board with the traveler at bottom left" {
 }
 
 test "an edit changes what it's asked to, and keeps the title and story" {
-  expect design(dry).without_word_at(at(each(3..7), 4)).with_word("COAT", at(3, 4)) == design(ford)
+  expect design(no_boat).without_word_at(at(each(3..7), 4)).with_word("COAT", at(3, 4))
+    == design(ford)
   expect design(ford).with_traveler(at(8, 0)).file_text()
     == ford.replace("@", ".").replace("Hut......", "Hut.....@")
 }
@@ -85,8 +86,8 @@ test "an edit that a file couldn't hold is refused" {
 
   // These could come about in play.
   expect design(ford).with_word("RAFT", at(0, 1)) fails :overlap(_, _)
-  expect design(warm).with_word("ELM", at(5, 0)) fails :overlap(_, _)
-  expect design(warm).with_traveler(at(6, each(0, 1))) fails :on_traveler(_)
+  expect design(hot_sand).with_word("ELM", at(5, 0)) fails :overlap(_, _)
+  expect design(hot_sand).with_traveler(at(6, each(0, 1))) fails :on_traveler(_)
 
   // The fire would spread through the new word.
   expect design("T\n\nFire...Hay@").with_word("HAY", at(4, 0)) fails :beside_fire
@@ -105,7 +106,7 @@ fn typed_over(file: Str, square: Square, text: Str) -> Text? {
 
 test "an edit is allowed just when the same change to the file is, and is saved exactly" {
   var rng = random.new(each(1, 2, 3)), refusals = 0
-  var current = each(Design.untitled(), design(warm), design(" A \n  b  \n@....\n....."))
+  var current = each(Design.untitled(), design(hot_sand), design(" A \n  b  \n@....\n....."))
   spellings = Word.all().map(each => "{each.text()}") + List.filled(30, "HAY")
   for _ in 0..1000 {
     square = current.board.grid.squares()[rng.below(current.board.grid.area())]

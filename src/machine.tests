@@ -12,11 +12,11 @@ pub fn with_samples(commands: fn()) {
     files: [
       ("ford.txt", samples.ford),
       ("yard.txt", samples.yard),
-      ("warm.txt", samples.warm),
-      ("dry.txt", samples.dry),
-      ("typo.txt", samples.typo),
-      ("shut.txt", samples.shut),
-      ("hot.txt", samples.hot),
+      ("hot_sand.txt", samples.hot_sand),
+      ("no_boat.txt", samples.no_boat),
+      ("bad_word.txt", samples.bad_word),
+      ("shut_yard.txt", samples.shut_yard),
+      ("bad_start.txt", samples.bad_start),
       ("still.txt", samples.still),
       ("folder/empty.txt", ""),
     ],

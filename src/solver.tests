@@ -1,7 +1,7 @@
 import random
 import ./helpers { every_action, moves_to_win, random_board, solution }
 import ./maps
-import ./samples { design, shut, yard }
+import ./samples { design, shut_yard, yard }
 
 fn fewest_moves(map: Str) -> Size? {
   start = maps.read(map)
@@ -75,7 +75,7 @@ test "a limit can make the solver give up, but never changes any other answer" {
 }
 
 test "a roomy scene is given up soon after the limit" {
-  report = solve(design(shut).board, 20_000_000)
+  report = solve(design(shut_yard).board, 20_000_000)
   expect report.verdict is :cannot_tell and 20_000_000 <= report.work_done < 21_000_000
 }
 

@@ -232,28 +232,33 @@ test "a player who only does as the hints say earns a star in every scene" {
 }
 
 test "scenes from files take the place of the game's own" {
-  var player = Player { app: App.new([samples.scene(samples.ford), samples.scene(samples.warm)]) }
+  var player = Player {
+    app: App.new([samples.scene(samples.ford), samples.scene(samples.hot_sand)]),
+  }
+
   first = player.press("")
-  expect first.contains("1 The Ford") and first.contains("2 Warm") and first.contains("1-2 scene")
+  expect first.contains("1 The Ford")
+    and first.contains("2 Hot Sand")
+    and first.contains("1-2 scene")
   expect not first.contains("The Brook") and player.press("3") == first
   expect first.contains("I need something that floats.") and first.contains("Par 3")
 
   won = player.press(" oo  {right}{right}{up.repeat(4)}")
   expect won.contains("Shelter at last, in 3 moves!") and won.contains("The Ford ★")
 
-  warm = player.press(enter)
-  expect cells_seen(warm, Square { column: 4, row: 0 }).upper == ['▏', 'S', '^']
-  expect cells_seen(warm, Square { column: 5, row: 0 }).upper == [' ', 'A', ' ']
+  hot_sand = player.press(enter)
+  expect cells_seen(hot_sand, Square { column: 4, row: 0 }).upper == ['▏', 'S', '^']
+  expect cells_seen(hot_sand, Square { column: 5, row: 0 }).upper == [' ', 'A', ' ']
   expect player.press(up).contains("too hot")
   last = player.press(right)
-  expect last.contains("in 0 moves!") and last.contains("Warm ★") and last.contains("The end.")
+  expect last.contains("in 0 moves!") and last.contains("Hot Sand ★") and last.contains("The end.")
 }
 
 test "a file that's given twice has a star for each time" {
-  warm = samples.scene(samples.warm)
-  var player = Player { app: App.new([warm, warm]) }
+  hot_sand = samples.scene(samples.hot_sand)
+  var player = Player { app: App.new([hot_sand, hot_sand]) }
   screen = player.press(right)
-  expect screen.contains("1 Warm ★") and screen.count("★") == 1
+  expect screen.contains("1 Hot Sand ★") and screen.count("★") == 1
 }
 
 test "the longest title and story are shown whole, wherever the story's spaces are" {

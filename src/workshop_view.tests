@@ -6,7 +6,7 @@ import ./designs { Design }
 import ./grid { Square }
 import ./keystrokes { backspace, ctrl_s, delete, down, enter, escape, left, paste, right, tab, up }
 import ./players { Unwatched, designer_of }
-import ./samples { design, dry, ford, hot_water, shut, warm }
+import ./samples { design, no_boat, ford, hot_water, shut_yard, hot_sand }
 import ./screens {
   board_lines, cells_seen, draft_seen, full_size, help_seen, panel_seen, speech_seen, title_seen,
   traveler_seen,
@@ -64,7 +64,7 @@ test "a refused edit says why, and leaves nothing to undo" {
 }
 
 test "the traveler can't be put beside a fire" {
-  var designer = designer_of(warm)
+  var designer = designer_of(hot_sand)
   expect speech_seen(designer.press("{down}{right.repeat(3)}@"))
     == "The traveler can't start beside a fire."
 }
@@ -76,8 +76,8 @@ test "a refused word can be moved to where it fits" {
 }
 
 test "the cursor can be seen on any square, and hides no letter, heat or traveler" {
-  square = each(design(warm).board.grid.squares())
-  var designer = designer_of(warm)
+  square = each(design(hot_sand).board.grid.squares())
+  var designer = designer_of(hot_sand)
   screen = designer.press("{right.repeat(square.column)}{down.repeat(square.row)}")
   expect screen.count("[") == 1 and screen.count("]") == 1
   expect traveler_seen(screen) == Square { column: 4, row: 1 }
@@ -190,7 +190,7 @@ test "under any keys, only s writes the file, which then opens as the design" {
 }
 
 // The bytes that another program may leave in the file. Two of them open as the same design.
-const other_contents: List<Text> = [ford, "{ford}\n", dry, "", "not a scene"]
+const other_contents: List<Text> = [ford, "{ford}\n", no_boat, "", "not a scene"]
 
 fn scene_file() -> Text? { Fs.files.get("scene.txt").map(bytes => bytes.utf8_lossy()) }
 
@@ -229,12 +229,12 @@ test "whatever others do to the file, s asks just when it would replace what it 
 
 test "a file that can't be read is left alone, though it could be written" {
   var designer = designer_of(ford)
-  io.save("scene.txt", dry)
+  io.save("scene.txt", no_boat)
   (first, last) = each(("x", "s"), ("xs", "y"))
   _ = designer.press(first)
   file_details.chmod("scene.txt", 0o200)
   refused = designer.press(last)
-  expect scene_file() == dry
+  expect scene_file() == no_boat
   expect speech_seen(refused) == "I couldn't save: the file can't be read: access is denied."
   expect designer.press("q").contains("Quit without saving?")
 }
@@ -242,10 +242,10 @@ test "a file that can't be read is left alone, though it could be written" {
 test "while s is asking, only its answers do anything, and going back loses nothing" {
   var designer = designer_of(ford)
   before = designer.press("x")
-  io.save("scene.txt", dry)
+  io.save("scene.txt", no_boat)
   asking = designer.press("s")
   expect designer.press("sqYxuptw@ {enter}{down}") == asking and not designer.session.has_quit()
-  expect designer.press(each("n", escape)) == before and scene_file() == dry
+  expect designer.press(each("n", escape)) == before and scene_file() == no_boat
   expect designer.press("q").contains("Quit without saving?")
   _ = designer.press("nu")
   expect designer.shop.design == design(ford)
@@ -254,7 +254,7 @@ test "while s is asking, only its answers do anything, and going back loses noth
 test "a save that's declined doesn't leave the last one's word on the screen" {
   var designer = designer_of(ford)
   expect speech_seen(designer.press("s")) == "Saved."
-  io.save("scene.txt", dry)
+  io.save("scene.txt", no_boat)
   for key in ["s", "n"] { expect not designer.press(key).contains("Saved.") }
 }
 
@@ -274,7 +274,7 @@ test "a new file gets the usual permissions, and an old one keeps its own" {
 }
 
 test "a scene with no way is mended, played, saved, and brought back by undo" {
-  var designer = designer_of(dry)
+  var designer = designer_of(no_boat)
   refused = designer.press("p")
   expect speech_seen(refused) == "There's no way to shelter in this scene."
     and refused.contains("Workshop")
@@ -295,7 +295,7 @@ test "a scene with no way is mended, played, saved, and brought back by undo" {
 
 test "p stays in the workshop if it can't tell" {
   set_time_limit(120s)
-  var designer = designer_of(shut)
+  var designer = designer_of(shut_yard)
   for keys in ["p", "p".repeat(29), "{down}p", "t II{enter}p"] {
     expect speech_seen(designer.press(keys)).starts_with("I can't tell")
       and designer.shop.trial is none

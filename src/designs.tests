@@ -1,6 +1,6 @@
 import random
 import ./helpers { picture, word }
-import ./samples { design, no_boat, ford, bad_start, bad_word, hot_sand }
+import ./samples { bad_start, bad_word, design, ford, hot_sand, no_boat }
 
 test "a file has a title, a story and a map" {
   found = read(ford)

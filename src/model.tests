@@ -5,6 +5,7 @@ import ./board { Action, Board }
 import ./built_in { BuiltIn }
 import ./helpers { every_action, random_board, solution }
 import ./landscape
+import ./screens { cells_in, middle_cell }
 import ./words { Kind, Word }
 
 data Piece { spelling: Text, x: Int, y: Int }
@@ -171,11 +172,11 @@ test "an empty square is drawn hot just when the model says that it is" {
     position = random_board(edit rng, columns: 9, rows: 6)
     model = model_of(position)
     hot = model.hot_cells()
-    lines = landscape.draw(position, [], 0).text().lines().map(line => line.char_list())
+    lines = landscape.draw(position, [], 0).text().split('\n').list()
     for square in position.grid.squares() {
       (x, y) = (square.column, square.row)
       if square == position.traveler or not model.kinds_at(x, y).is_empty() { continue }
-      expect lines[y * 2][x * 4 + 2] == if hot.has((x, y)) { '^' } else { '·' }
+      expect cells_in(lines, square).upper[middle_cell] == if hot.has((x, y)) { '^' } else { '·' }
       if hot.has((x, y)) { hot_squares += 1 }
     }
   }

@@ -1,5 +1,5 @@
 import ./helpers { moves_to_win }
-import ./samples { design, no_boat, ford, shut_yard }
+import ./samples { design, ford, no_boat, shut_yard }
 
 test "a board is a scene only if it has a par" {
   scene = Scene.new("The Ford", "", design(ford).board)

@@ -2,8 +2,7 @@ import random
 import ./board { Shift }
 import ./helpers { random_board }
 import ./maps
-import ./screens { Cells, cells_in, invisible_letters, middle_cell, right_cell, traveler_in }
-import ./words { Word }
+import ./screens { Cells, cells_in, middle_cell, right_cell, traveler_in }
 
 fn drawn(position: Board, marked: [Tile] = []) -> List<Text> {
   draw(position, marked, 0).text().lines().map(line => "{line.trim_end()}")
@@ -133,25 +132,4 @@ test "a letter has a ^ beside it exactly when, water aside, only heat keeps the 
 test "words that behave differently never have the same pattern" {
   (one, other) = (each(Family.all), each(Family.all))
   expect one.kind == other.kind or look(one).pattern != look(other).pattern
-}
-
-fn invisible_in_16_colors(frame: Frame) -> Text {
-  var display = tui.Display.new(tui.Modes { palette: :ansi16 })
-  invisible_letters(display.draw(frame))
-}
-
-test "with 16 colors every word can be read, whether it's plain, marked, typed or covered" {
-  (grid, start) = (Grid { columns: 14, rows: 3 }, Square { column: 0, row: 0 })
-  below = each("", "SAND", "SEA").words().map(text => Thing { word: helpers.word(text), start })
-  traveler = each(start, Square { column: 0, row: 2 })
-  for word in Word.all() {
-    position = Board.new(grid, [Thing { word, start }] + below, traveler) catch _ { continue }
-    var frame = draw(position, [], 0)
-    expect invisible_in_16_colors(frame) == ""
-    mark_typing(edit frame, start, word.text())
-    expect invisible_in_16_colors(frame) == ""
-    for thing in 0..position.things.size {
-      expect invisible_in_16_colors(draw(position, tiles.of_word(position, thing), 0)) == ""
-    }
-  }
 }

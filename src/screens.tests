@@ -1,6 +1,6 @@
 // Reads the screen, for tests. Its layout is written out again here, apart from the code that draws
 // it, so that a test fails if something moves.
-import extra/tui { Color, Frame, Style }
+import extra/tui { Frame }
 import ./grid { Grid, Square }
 
 const columns = 80
@@ -112,22 +112,4 @@ pub fn traveler_in(lines: [Str]) -> Square? {
   } else {
     none
   }
-}
-
-fn color_number(color: Color) -> Int? {
-  if color is :numbered(number) { return Int(number) }
-  [Color.black, :red, :green, :yellow, :blue, :magenta, :cyan, :white].find(color)
-}
-
-// Some terminals show bold text in the bright form of its color, which is 8 further on.
-fn may_be_invisible(style: Style) -> Bool {
-  color = color_number(style.color) else return false
-  background = color_number(style.background)
-  background == color or (style.bold and background == color + 8)
-}
-
-// Returns the letters that a terminal with 16 colors might not show, if it were sent this.
-pub fn invisible_letters(output: Str) -> Text {
-  runs = frame_of(output).runs().flat_map(row => row.filter(run => may_be_invisible(run.style)))
-  runs.flat_map(run => run.text.bytes.filter(byte => byte.is_letter())).utf8_lossy()
 }

@@ -51,6 +51,20 @@ test "Alt-R doesn't restart a scene while a letter is being chosen" with scenari
   })
 }
 
+test "while a letter is being chosen, q quits only after Esc and a pause" with scenarios {
+  with_samples(() => {
+    game = start_command("", has_terminal: true)
+    type_until(game, " r   q", "There's no Q here.")
+    type_until(game, "u", "There's no U here.")
+    screen = type_and_pause(game, "2")
+    for text in ["choose a letter", "PLACE   The Brook", "Moves 1"] { expect screen.contains(text) }
+
+    _ = type_and_pause(game, escape)
+    game.type_text("q")
+    expect game.wait_for_exit(1s) == 0
+  })
+}
+
 test "a key that's pressed with Alt does nothing, on any screen" with scenarios {
   set_time_limit(120s)
   with_samples(() => {

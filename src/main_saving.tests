@@ -82,6 +82,21 @@ test "s asks before it replaces a row that was added elsewhere" with scenarios {
   })
 }
 
+test "s writes Unix line ends, and asks if the Windows ones are put back" with scenarios {
+  with_samples(() => {
+    windows = "{samples.ford}\n\n".replace("\n", "\r\n")
+    write_file("ford.txt", windows)
+    workshop = start_command("--edit ford.txt", has_terminal: true)
+    type_until(workshop, "s", "Saved.")
+    expect read_file("ford.txt") == samples.ford
+
+    write_file("ford.txt", windows)
+    type_until(workshop, "s", "Replace the file?")
+    workshop.type_text("nq")
+    expect workshop.wait_for_exit(1s) == 0 and read_file("ford.txt") == windows
+  })
+}
+
 test "a new scene's s asks about a file that has appeared, until that's deleted" with scenarios {
   with_samples(() => {
     workshop = start_command("--edit new.txt", has_terminal: true)

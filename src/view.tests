@@ -2,7 +2,7 @@ import random
 import ./board
 import ./built_in { BuiltIn }
 import ./grid { Square }
-import ./keystrokes { arrow_key, down, enter, escape, left, right, up }
+import ./keystrokes { arrow_key, backspace, down, enter, escape, left, right, up }
 import ./players { Player, screen_after }
 import ./samples
 import ./screens { cells_seen, letters_seen, row_seen, speech_seen, traveler_seen }
@@ -109,6 +109,20 @@ test "Esc puts a lifted letter back" {
   expect player.press(escape) == screen_after("")
 }
 
+test "Enter, a capital and Backspace do as Space, a small letter and Esc do" {
+  var player = Player.new()
+  expect player.press("{enter}R{enter}").contains("C │ A │[R]│ T")
+
+  choosing = player.press(backspace)
+  expect choosing.contains("choose a letter")
+  expect speech_seen(choosing) == "BROOK is too deep to wade. Without this R, it's BOOK."
+  walking = player.press(backspace)
+  expect walking.contains("walk and push") and walking.contains("Moves 0")
+
+  placed = player.press("{enter}R{enter}{enter}")
+  for text in ["B │ O │ O │ K", "C │ A │ R │ T", "Moves 1"] { expect placed.contains(text) }
+}
+
 test "the traveler says why a letter can't be moved" {
   expect screen_after(" k ").contains("That would leave BROO, which isn't in the word list.")
   expect screen_after("  ").contains("No other word here makes a listed word with that B.")
@@ -147,6 +161,18 @@ test "the guide has the rules and every word, and closes to the same scene" {
   shown = Set.of(seen.replace("│", " ").words().map(text => "{text}"))
   for word in Word.all() { expect shown.has(word.text()) }
   expect player.press(escape) == screen_after("")
+}
+
+test "the game's keys do nothing behind the guide, and opening a scene can't be undone" {
+  var player = Player.new()
+  guide_screen = player.press(" r  ?")
+  expect guide_screen.contains("Everything is what it spells")
+  for key in ["u", "r", "2"] { expect player.press(key) == guide_screen }
+
+  back = player.press("?")
+  expect back.contains("PLACE   The Brook") and back.contains("Moves 1")
+  expect player.press("1").contains("Moves 0")
+  expect speech_seen(player.press("u")) == "There's no move to take back."
 }
 
 test "no keys lose a letter or the traveler, or break the screen" {

@@ -3,10 +3,11 @@ import io
 import random
 import screen_io { ScreenIo }
 import system { FakeDisk }
+import ./app { App }
 import ./keystrokes { down, enter, escape, left, right, up }
-import ./players { Unwatched, designer_of }
+import ./players { Player, Unwatched, designer_of }
 import ./samples { design, ford, no_boat, shut_yard }
-import ./screens { speech_seen }
+import ./screens { help_seen, speech_seen }
 
 with ScreenIo = Unwatched {}, Fs, Disk, FileInfo, FileControl = FakeDisk.new()
 
@@ -71,6 +72,23 @@ test "in a trial, Esc first does what it does in the game" {
   expect not designer.press("p{keys}").contains("…")
   expect not designer.press(escape.repeat(presses - 1)).contains("Workshop")
   expect designer.press(escape).contains("Workshop")
+}
+
+test "a trial that's won offers only the way back, and its star isn't kept" {
+  win = " oo  {right}{right}{up.repeat(4)}"
+  var designer = designer_of(ford)
+  won = designer.press("p{win}")
+  expect won.contains("The Ford ★")
+  expect help_seen(won)
+    == ["The end.", "u undo  r restart  Esc back to the design  ? rules and word list  q quit"]
+  again = designer.press("{escape}p")
+  expect again.contains("Moves 0") and not again.contains("★")
+
+  var player = Player { app: App.new([samples.scene(ford)]) }
+  expect help_seen(player.press(win)) == [
+    "The end. Can you earn a ★ in every scene?",
+    "u undo  r restart  1 scene  ? rules and word list  q quit",
+  ]
 }
 
 test "q asks about unsaved work during a trial too, and n goes on with the trial" {

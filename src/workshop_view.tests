@@ -1,12 +1,13 @@
 // Tests the workshop's cursor, and its edits to the map. Saving, trials and writing each have a
 // file of their own.
+import io
 import system { FakeDisk }
 import ./designs { Design }
 import ./grid { Square }
 import ./keystrokes { backspace, down, enter, escape, left, right, up }
 import ./players { Unwatched, designer_of }
 import ./samples { design, ford, hot_sand, hot_water }
-import ./screens { board_lines, cells_seen, speech_seen, traveler_seen }
+import ./screens { board_lines, cells_seen, full_size, speech_seen, traveler_seen }
 
 with ScreenIo = Unwatched {}, Fs, Disk, FileInfo, FileControl = FakeDisk.new()
 
@@ -41,6 +42,39 @@ test "while a word is typed every letter types, and Esc gives it up" {
   before = designer.press("")
   expect designer.press(" {backspace}qx1us@p").contains("Word: QXUSP_")
   expect designer.press(escape) == before and not designer.session.has_quit()
+}
+
+test "a terminal that's too small takes only q, and a word being typed isn't unsaved work" {
+  io.save("scene.txt", ford)
+  var designer = designer_of(ford)
+  refused = designer.press(" {enter}")
+  expect speech_seen(refused) == "Type a word first." and refused.contains("Word: _")
+  _ = designer.press("elm")
+
+  designer.session.resize((60, 10))
+  for key in ["", "x", escape] {
+    expect designer.press(key).trim() == "Make the terminal at least 80 by 24, or press q to quit."
+  }
+
+  designer.session.resize(full_size)
+  expect designer.press("").contains("Word: ELM_")
+  designer.session.resize((60, 10))
+  _ = designer.press("q")
+  expect designer.session.has_quit() and io.read_text("scene.txt") == ford
+}
+
+test "a word that's being typed outlasts q's question" {
+  io.save("scene.txt", ford)
+  var designer = designer_of(ford)
+  _ = designer.press("x elm")
+  designer.session.resize((60, 10))
+  expect designer.press("q").contains("Quit without saving?")
+  designer.session.resize(full_size)
+  expect designer.press("").contains("Quit without saving?")
+
+  expect designer.press("n").contains("Word: ELM_")
+  _ = designer.press("{enter}s")
+  expect io.read_text("scene.txt") == ford.replace("Hut", "Elm")
 }
 
 test "a refused edit says why, and leaves nothing to undo" {

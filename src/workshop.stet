@@ -12,7 +12,14 @@ import ./work
 // A title or a story that's being written. It isn't part of the design until it's kept.
 pub data Draft { prose: Prose, text: Text }
 
-// What has to be answered before anything else can be done.
+pub type Mode =
+  | designing
+  | typing(Text)  // The capitals of a word that's been begun at the cursor.
+  | writing(Draft)
+  | playing(App)  // This trial has a board of its own, so the play can't touch the design.
+
+// What has to be answered before anything else can be done. The mode that it interrupts then goes
+// on.
 pub type Question = quit | replace
 
 pub type Workshop {
@@ -22,15 +29,11 @@ pub type Workshop {
   // The design as it was just before each edit, oldest first.
   history: List<Design> = [],
   pub readonly cursor: Square = Square { column: 0, row: 0 },
-  // The capitals of a word that's been begun at the cursor.
-  pub readonly typed: Text? = none,
-  pub readonly draft: Draft? = none,
+  pub readonly mode: Mode = :designing,
+  pub readonly question: Question? = none,
   pub readonly note: Note? = none,
   // What the last search found. The map may have been edited since.
   finding: Finding? = none,
-  // The design being played. It has a board of its own, so the play can't touch the design.
-  pub trial: App? = none,
-  pub question: Question? = none,
 }
   // Whatever changes the design either adds one step to the history or takes the newest back, and
   // nothing else touches the history.
@@ -59,17 +62,16 @@ pub fn Workshop.go(edit self, direction: Direction) {
   if @design.board.grid.has(next) { (@cursor, @note) = (next, none) }
 }
 
-pub fn Workshop.begin_word(edit self) { (@typed, @note) = ("", none) }
-pub fn Workshop.give_up_word(edit self) { (@typed, @note) = (none, none) }
+pub fn Workshop.begin_word(edit self) { (@mode, @note) = (:typing(""), none) }
 
 pub fn Workshop.type_letter(edit self, capital: u8) {
-  edit typed = @typed else return
+  :typing(typed) = edit @mode else return
   typed.push(capital)
   @note = none
 }
 
 pub fn Workshop.erase_letter(edit self) {
-  edit typed = @typed else return
+  :typing(typed) = edit @mode else return
   _ = typed.pop()
   @note = none
 }
@@ -78,10 +80,10 @@ pub fn Workshop.erase_letter(edit self) {
 pub fn Workshop.lay_word(edit self) {
   claim @follows(old self)
 
-  typed = @typed else return
+  :typing(typed) = @mode else return
   if typed.is_empty() { return @refuse("Type a word first.") }
   @change_to(@design.with_word(typed, @cursor) catch e { return @refuse(narration.bad_edit(e)) })
-  @typed = none
+  @mode = :designing
 }
 
 pub fn Workshop.remove_word(edit self) {
@@ -100,29 +102,23 @@ pub fn Workshop.place_traveler(edit self) {
 pub fn Workshop.begin_draft(edit self, prose: Prose) {
   claim @design == old @design
 
-  (@draft, @note) = (Draft { prose, text: @design.text_of(prose) }, none)
-}
-
-pub fn Workshop.give_up_draft(edit self) {
-  claim @design == old @design
-
-  (@draft, @note) = (none, none)
+  (@mode, @note) = (:writing(Draft { prose, text: @design.text_of(prose) }), none)
 }
 
 // What the design couldn't take is refused now, so that it needn't be found and erased later.
 pub fn Workshop.add_to_draft(edit self, more: Str) {
   claim @design == old @design
 
-  draft = @draft else return
+  :writing(draft) = @mode else return
   text = draft.text + more
   _ = @design.with_prose(draft.prose, text) catch e { return @refuse(narration.bad_edit(e)) }
-  (@draft, @note) = (Draft { ..draft, text }, none)
+  (@mode, @note) = (:writing(Draft { ..draft, text }), none)
 }
 
 pub fn Workshop.erase_from_draft(edit self) {
   claim @design == old @design
 
-  edit draft = @draft else return
+  :writing(draft) = edit @mode else return
   _ = draft.text.pop()
   @note = none
 }
@@ -132,9 +128,16 @@ pub fn Workshop.keep_draft(edit self) {
   claim identical(@design.board, old @design.board)
   claim @follows(old self)
 
-  Draft { prose, text } = @draft else return
+  :writing(Draft { prose, text }) = @mode else return
   @change_to(@design.with_prose(prose, text) catch e { return @refuse(narration.bad_edit(e)) })
-  @draft = none
+  @mode = :designing
+}
+
+// Drops the word that's being typed, or the draft that's being written.
+pub fn Workshop.give_up(edit self) {
+  claim @design == old @design
+
+  (@mode, @note) = (:designing, none)
 }
 
 fn Workshop.change_to(edit self, edited: Design) {
@@ -163,7 +166,7 @@ pub fn Workshop.current_finding(self) -> Finding? {
 pub fn Workshop.try_out(edit self) {
   // The verdict is the one that a new search would give.
   claim match solver.solve(@design.board).verdict {
-    :way(way) => @trial is some(trial)
+    :way(way) => @mode is :playing(trial)
       and trial.game.scene.start == @design.board
       and trial.game.scene.fewest_moves == way.moves
     :no_way => @note?.text == narration.no_par(:no_way)
@@ -180,19 +183,31 @@ pub fn Workshop.try_out(edit self) {
     return @refuse(narration.no_par(reason))
   }
 
-  (@trial, @note) = (App.new([scene]), Note { text: "This scene is par {scene.fewest_moves}." })
+  @mode = :playing(App.new([scene]))
+  @note = Note { text: "This scene is par {scene.fewest_moves}." }
 }
 
+pub fn Workshop.play_trial(edit self, play: fn(edit App)) {
+  if edit @mode is :playing(trial) { play(edit trial) }
+}
+
+// The note stays, since it has the verdict.
+pub fn Workshop.end_trial(edit self) { @mode = :designing }
+
 pub fn Workshop.has_unsaved_work(self) -> Bool {
-  @design != @saved or (@draft is some(draft) and draft.text != @design.text_of(draft.prose))
+  @design != @saved or (@mode is :writing(draft) and draft.text != @design.text_of(draft.prose))
 }
 
 pub fn Workshop.mark_saved(edit self) {
   (@saved, @note) = (@design, Note { text: "Saved.", tone: :triumph })
 }
 
+pub fn Workshop.ask_to_quit(edit self) { @question = :quit }
+
 // An earlier "Saved." mustn't be taken for this save's.
 pub fn Workshop.ask_to_replace(edit self) { (@question, @note) = (:replace, none) }
+
+pub fn Workshop.close_question(edit self) { @question = none }
 
 pub fn Workshop.refuse(edit self, text: Str) { @note = Note { text, tone: :refusal } }
 

@@ -38,7 +38,8 @@ test "a draft begins as the text stands, and changes the design only once it's k
   (prose, text) = each((Prose.title, "The Ford"), (Prose.story, "I need something that floats."))
   var workshop = Workshop.new(design(ford))
   workshop.begin_draft(prose)
-  expect workshop.draft == Draft { prose, text } and not workshop.has_unsaved_work()
+  expect workshop.mode is :writing(draft) and draft == Draft { prose, text }
+  expect not workshop.has_unsaved_work()
   workshop.add_to_draft(" II!")
   workshop.erase_from_draft()
   expect workshop.design == design(ford) and workshop.has_unsaved_work()
@@ -47,11 +48,11 @@ test "a draft begins as the text stands, and changes the design only once it's k
     workshop.keep_draft()
     expect workshop.design == design(ford.replace(text, "{text} II"))
   } else {
-    workshop.give_up_draft()
+    workshop.give_up()
     expect workshop.design == design(ford) and not workshop.has_unsaved_work()
   }
 
-  expect workshop.draft is none
+  expect workshop.mode is :designing
 }
 
 test "a title that's refused stays to be mended" {

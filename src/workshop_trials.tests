@@ -36,7 +36,7 @@ test "p stays in the workshop if it can't tell" {
   var designer = designer_of(shut_yard)
   for keys in ["p", "p".repeat(29), "{down}p", "t II{enter}p"] {
     expect speech_seen(designer.press(keys)).starts_with("I can't tell")
-      and designer.shop.trial is none
+      and designer.shop.mode is :designing
   }
 }
 

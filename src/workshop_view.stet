@@ -10,16 +10,14 @@ import ./workshop { Draft, Workshop }
 
 // This runs again after every key or timer, so it changes the state only inside a handler.
 pub fn show(edit shop: Workshop, edit file: SceneFile) {
-  view.centered(() => if shop.trial is not none {
-    trial_page(edit shop)
-  } else if shop.draft is not none {
-    writing_page(edit shop)
-  } else {
-    design_page(edit shop, edit file)
+  view.centered(() => match shop.mode {
+    :designing | :typing(_) => design_page(edit shop, edit file)
+    :writing(draft) => writing_page(edit shop, draft)
+    :playing(_) => trial_page(edit shop)
   })
 
   if ui.is_pressed(:char('q')) {
-    if shop.has_unsaved_work() { shop.question = :quit } else { ui.quit() }
+    if shop.has_unsaved_work() { shop.ask_to_quit() } else { ui.quit() }
   }
 
   if shop.question == :quit { quit_dialog(edit shop) }
@@ -31,7 +29,7 @@ fn quit_dialog(edit shop: Workshop) {
     ui.text("The design has unsaved changes.")
     key_row([("y", "quit and lose them"), ("n or Esc", "go back")])
     if ui.is_pressed(:char('y')) { ui.quit() }
-    if is_declined() { shop.question = none }
+    if is_declined() { shop.close_question() }
   })
 }
 
@@ -46,9 +44,9 @@ fn replacing_keys(edit shop: Workshop, edit file: SceneFile) {
   claim before SceneFile.replace(_, _) { last ui.is_pressed(:char('y'), _, _) returned true }
 
   key_row([("y", "replace it"), ("n or Esc", "go back")])
-  if is_declined() { shop.question = none }
+  if is_declined() { shop.close_question() }
   if ui.is_pressed(:char('y')) {
-    shop.question = none
+    shop.close_question()
     file.replace(shop.design) catch reason { return report_not_saved(edit shop, reason) }
     shop.mark_saved()
   }
@@ -57,11 +55,10 @@ fn replacing_keys(edit shop: Workshop, edit file: SceneFile) {
 fn is_declined() -> Bool { ui.is_pressed(:char('n')) or ui.is_pressed(:escape) }
 
 fn trial_page(edit shop: Workshop) {
-  edit trial = shop.trial else return
-  view.game_page(edit trial, is_trial: true)
+  shop.play_trial((edit trial) => view.game_page(edit trial, is_trial: true))
 
   // The guide and a letter's cursor have each had their chance to take Esc by now.
-  if ui.is_pressed(:escape) { shop.trial = none }
+  if ui.is_pressed(:escape) { shop.end_trial() }
 }
 
 fn design_page(edit shop: Workshop, edit file: SceneFile) {
@@ -69,19 +66,23 @@ fn design_page(edit shop: Workshop, edit file: SceneFile) {
   view.board_row(
     (edit frame, beat) => draw_board(edit frame, shop, beat),
     () => {
-      if shop.typed is some(typed) { suggestion_panel(typed) } else { view.legend() }
+      if shop.mode is :typing(typed) { suggestion_panel(typed) } else { view.legend() }
     },
   )
 
   view.speech(shop.note else Note { text: shop.design.story })
 
   if view.pressed_arrow() is some(direction) { shop.go(direction) }
-  if shop.typed is none { designing_keys(edit shop, edit file) } else { typing_keys(edit shop) }
+  if shop.mode is :designing {
+    designing_keys(edit shop, edit file)
+  } else {
+    typing_keys(edit shop)
+  }
 }
 
 fn draw_board(edit frame: Frame, shop: Workshop, beat: Int) {
   var picture = landscape.draw(shop.design.board, [], beat)
-  if shop.typed is some(typed) {
+  if shop.mode is :typing(typed) {
     landscape.mark_typing(edit picture, shop.cursor, typed)
   } else {
     landscape.mark_square(edit picture, shop.design.board, shop.cursor)
@@ -176,12 +177,11 @@ fn typing_keys(edit shop: Workshop) {
   if view.pressed_letter() is some(capital) { shop.type_letter(capital) }
   if ui.is_pressed(:backspace) { shop.erase_letter() }
   if ui.is_pressed(:enter) { shop.lay_word() }
-  if ui.is_pressed(:escape) { shop.give_up_word() }
+  if ui.is_pressed(:escape) { shop.give_up() }
 }
 
 // The draft takes the place of the traveler's speech, so a refusal is shown beside the board.
-fn writing_page(edit shop: Workshop) {
-  draft = shop.draft else return
+fn writing_page(edit shop: Workshop, draft: Draft) {
   view.heading(shop.design.title, "Workshop")
   view.board_row(
     (edit frame, beat) => draw_board(edit frame, shop, beat),
@@ -214,5 +214,5 @@ fn writing_keys(edit shop: Workshop, name: Str) {
 
   if ui.is_pressed(:backspace) { shop.erase_from_draft() }
   if ui.is_pressed(:enter) { shop.keep_draft() }
-  if ui.is_pressed(:escape) { shop.give_up_draft() }
+  if ui.is_pressed(:escape) { shop.give_up() }
 }

@@ -18,8 +18,7 @@ pub type Mode =
   | writing(Draft)
   | playing(App)  // This trial has a board of its own, so the play can't touch the design.
 
-// What has to be answered before anything else can be done. The mode that it interrupts then goes
-// on.
+// What has to be answered before anything else can be done. It leaves the mode as it is.
 pub type Question = quit | replace
 
 pub type Workshop {

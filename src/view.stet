@@ -1,42 +1,18 @@
-// What the screen shows, and what each key does.
+// What the game shows, and what each of its keys does.
 import extra/term_ui as ui
-import extra/tui { Frame, Key, Run, Style }
+import extra/tui { Frame }
 import ./app { App, Lifted, Note }
-import ./grid { Direction }
 import ./guide
 import ./landscape
-import ./words { Family }
+import ./layout { bold, dim, key_row }
+import ./pressed
 
-// The screen is laid out for this size, and centered in a terminal that's larger.
-const screen_columns = 80
-const screen_rows = 24
-const board_columns = 57
-pub const board_rows = 16
-const speech_columns = 78
-const speech_rows = 3
-
-const beat_time = 600ms
 const roll_time = 50ms  // for each square
-
-const dim = Style { dim: true }
-const bold = Style { bold: true }
 
 // This runs again after every key or timer, so it changes the state only inside a handler.
 pub fn show(edit app: App) {
-  centered(() => game_page(edit app, is_trial: false))
+  layout.centered(() => game_page(edit app, is_trial: false))
   if ui.is_pressed(:char('q')) { ui.quit() }
-}
-
-// Shows a page, if the terminal has room for it.
-pub fn centered(page: fn()) {
-  ui.with_size((columns, rows) => {
-    if columns < screen_columns or rows < screen_rows {
-      ui.text("Make the terminal at least {screen_columns} by {screen_rows}, or press q to quit.")
-    } else {
-      margins = ((columns - screen_columns) / 2, (rows - screen_rows) / 2)
-      ui.column(height: :fill, padding: margins, page)
-    }
-  })
 }
 
 // A trial is a design that's being played from the workshop.
@@ -54,11 +30,11 @@ fn scene_page(edit app: App, is_trial: Bool) {
   if app.roll is not none and ui.every("roll", roll_time) { app.roll_on() }
 
   scene = app.game.scene
-  heading(scene.title, "Moves {app.game.moves()}  Par {scene.fewest_moves}")
-  board_row((edit frame, beat) => draw_board(edit frame, app, beat), () => side_panel(app))
-  speech(app.note else Note { text: scene.story })
+  layout.heading(scene.title, "Moves {app.game.moves()}  Par {scene.fewest_moves}")
+  layout.board_row((edit frame, beat) => draw_board(edit frame, app, beat), () => side_panel(app))
+  layout.speech(app.note else Note { text: scene.story })
 
-  if pressed_arrow() is some(direction) { app.go(direction) }
+  if pressed.arrow() is some(direction) { app.go(direction) }
   match app.mode {
     :walking => walking_keys(edit app, is_trial)
     :choosing(_) => choosing_keys(edit app)
@@ -74,27 +50,6 @@ fn draw_board(edit frame: Frame, app: App, beat: Int) {
   }
 }
 
-pub fn heading(title: Str, status: Str) {
-  ui.row(gap: 3, padding: (1, 0), () => {
-    ui.label("ONE LETTER OUT OF PLACE", style: Style { color: :yellow, bold: true })
-    ui.label(title, style: bold)
-    ui.spacer()
-    ui.label(status)
-  })
-
-  ui.label("")
-}
-
-// Has a board on the left, which is drawn again on each beat, and a panel on the right.
-pub fn board_row(draw: fn(edit Frame, Int), panel: fn()) {
-  _ = ui.every("beat", beat_time)
-  beat = ui.elapsed().ms() / beat_time.ms()
-  ui.row(height: :fixed(board_rows + 1), gap: 2, () => {
-    ui.canvas(width: :fixed(board_columns), (edit frame) => draw(edit frame, beat))
-    ui.column(width: :fill, panel)
-  })
-}
-
 fn side_panel(app: App) {
   for index, scene in app.scenes {
     best = app.best.get(index)
@@ -106,73 +61,7 @@ fn side_panel(app: App) {
   }
 
   ui.label("")
-  legend()
-}
-
-pub fn legend() {
-  for family in Family.all {
-    // Stone stands for all that blocks.
-    if family.kind is not :blocks or family is :stone { legend_line(family) }
-  }
-}
-
-fn legend_line(family: Family) {
-  look = landscape.look(family)
-  ui.styled_text([
-    Run { text: look.pattern, style: Style { color: look.color } },
-    Run { text: " {family.kind.name}" },
-  ])
-}
-
-pub fn speech(note: Note) {
-  style = match note.tone {
-    :plain => Style {}
-    :refusal => Style { color: :red }
-    :hint => Style { color: :cyan }
-    :triumph => Style { color: :green, bold: true }
-  }
-
-  ui.column(height: :fixed(speech_rows), padding: (1, 0), () => ui.text(fitted(note.text), style))
-}
-
-// A story with very long words may not fit if it's broken between them, so it's broken anywhere.
-fn fitted(text: Str) -> Text {
-  if tui.wrap([Run { text }], speech_columns).size <= speech_rows { return text }
-  in_full_rows(text)
-}
-
-// Breaks ASCII text wherever a row of speech is full, so that no space is lost at a row's end.
-pub fn in_full_rows(text: Str) -> Text {
-  text.bytes.chunks(speech_columns).map(row => row.utf8_lossy()).join("\n")
-}
-
-// Lists keys and what they do, on one row.
-pub fn key_row(keys: [(Str, Str)]) {
-  var runs = List<Run>()
-  for (key, action) in keys {
-    runs.push(Run { text: " {key}", style: bold })
-    runs.push(Run { text: " {action} ", style: dim })
-  }
-
-  ui.styled_text(runs, wraps: false)
-}
-
-table arrow(direction: Direction) -> Key {
-  :up    => :up
-  :down  => :down
-  :left  => :left
-  :right => :right
-}
-
-pub fn pressed_arrow() -> Direction? {
-  Direction.all.first_where(direction => ui.is_pressed(arrow(direction)))
-}
-
-// Returns a capital, whichever case was typed.
-pub fn pressed_letter() -> u8? {
-  "ABCDEFGHIJKLMNOPQRSTUVWXYZ".bytes.first_where(letter => {
-    ui.is_pressed(:char(Char(letter))) or ui.is_pressed(:char(Char(letter.lower_ascii())))
-  })
+  layout.legend()
 }
 
 fn is_confirmed() -> Bool { ui.is_pressed(:char(' ')) or ui.is_pressed(:enter) }
@@ -210,7 +99,7 @@ fn walking_keys(edit app: App, is_trial: Bool) {
 fn choosing_keys(edit app: App) {
   key_row([("Arrows", "choose a letter"), ("Space", "lift it")])
   key_row([("a-z", "jump to that letter"), ("Esc", "go back to walking")])
-  if pressed_letter() is some(letter) { app.jump_to(letter) }
+  if pressed.letter() is some(letter) { app.jump_to(letter) }
   if is_confirmed() { app.confirm() }
   if is_canceled() { app.cancel() }
 }

@@ -37,7 +37,7 @@ test "the first screen has the scene, its story and the keys" {
 test "every scene fits the screen, with nothing cut off" {
   choice = each(BuiltIn.all)
   (columns, rows) = landscape.size(choice.scene().start.grid)
-  expect columns <= board_columns and rows <= board_rows
+  expect columns <= layout.board_columns and rows <= layout.board_rows
   expect not screen_after("{Int(choice) + 1}").contains("…")
 }
 

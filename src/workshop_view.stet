@@ -5,13 +5,15 @@ import extra/tui { Frame, Run, Style }
 import ./app { Note }
 import ./designs { Design }
 import ./landscape
+import ./layout { key_row }
+import ./pressed
 import ./scene_files { NotSaved, SceneFile }
-import ./view { key_row }
+import ./view
 import ./workshop { Draft, Workshop }
 
 // This runs again after every key or timer, so it changes the state only inside a handler.
 pub fn show(edit shop: Workshop, edit file: SceneFile) {
-  view.centered(() => match shop.mode {
+  layout.centered(() => match shop.mode {
     :designing => designing_page(edit shop, edit file)
     :typing(typed) => typing_page(edit shop, typed)
     :writing(draft) => writing_page(edit shop, draft)
@@ -28,9 +30,9 @@ pub fn show(edit shop: Workshop, edit file: SceneFile) {
 
 // Every page but the trial's begins with this.
 fn show_design(shop: Workshop, speech: Note, panel: fn()) {
-  view.heading(shop.design.title, "Workshop")
-  view.board_row((edit frame, beat) => draw_board(edit frame, shop, beat), panel)
-  view.speech(speech)
+  layout.heading(shop.design.title, "Workshop")
+  layout.board_row((edit frame, beat) => draw_board(edit frame, shop, beat), panel)
+  layout.speech(speech)
 }
 
 fn draw_board(edit frame: Frame, shop: Workshop, beat: Int) {
@@ -47,7 +49,7 @@ fn draw_board(edit frame: Frame, shop: Workshop, beat: Int) {
 fn note_or_story(shop: Workshop) -> Note { shop.note else Note { text: shop.design.story } }
 
 fn designing_page(edit shop: Workshop, edit file: SceneFile) {
-  show_design(shop, note_or_story(shop), view.legend)
+  show_design(shop, note_or_story(shop), layout.legend)
   designing_keys(edit shop, edit file)
 }
 
@@ -68,7 +70,7 @@ fn designing_keys(edit shop: Workshop, edit file: SceneFile) {
     ("s", "save"),
     ("q", "quit"),
   ])
-  if view.pressed_arrow() is some(direction) { shop.go(direction) }
+  if pressed.arrow() is some(direction) { shop.go(direction) }
   if ui.is_pressed(:char(' ')) { shop.begin_word() }
   if ui.is_pressed(:char('x')) { shop.remove_word() }
   if ui.is_pressed(:char('@')) { shop.place_traveler() }
@@ -88,7 +90,7 @@ fn typing_page(edit shop: Workshop, typed: Str) {
 fn suggestion_panel(typed: Str) {
   ui.label("Word: {typed}_", style: Style { bold: true })
   matches = workshop.suggestions(typed)
-  shown = matches.first_items(view.board_rows - 1)
+  shown = matches.first_items(layout.board_rows - 1)
   for word in shown {
     ui.styled_text([
       Run { text: word.text(), style: Style { color: landscape.look(word.family()).color } },
@@ -103,8 +105,8 @@ fn suggestion_panel(typed: Str) {
 fn typing_keys(edit shop: Workshop) {
   key_row([("a-z", "type a word"), ("Backspace", "erase a letter"), ("Arrows", "move it")])
   key_row([("Enter", "lay it"), ("Esc", "give up")])
-  if view.pressed_arrow() is some(direction) { shop.go(direction) }
-  if view.pressed_letter() is some(capital) { shop.type_letter(capital) }
+  if pressed.arrow() is some(direction) { shop.go(direction) }
+  if pressed.letter() is some(capital) { shop.type_letter(capital) }
   if ui.is_pressed(:backspace) { shop.erase_letter() }
   if ui.is_pressed(:enter) { shop.lay_word() }
   if ui.is_pressed(:escape) { shop.give_up() }
@@ -112,7 +114,7 @@ fn typing_keys(edit shop: Workshop) {
 
 // The draft takes the place of the traveler's speech, so a refusal is shown beside the board.
 fn writing_page(edit shop: Workshop, draft: Draft) {
-  written = Note { text: view.in_full_rows("{draft.text}_") }
+  written = Note { text: layout.in_full_rows("{draft.text}_") }
   show_design(shop, written, () => draft_panel(draft, shop.note))
   writing_keys(edit shop, draft.prose.name)
 }
@@ -152,7 +154,7 @@ fn try_out(edit shop: Workshop) {
 fn announce_search(shop: Workshop) {
   var session = ui.Session.new(ScreenIo.size())
   frame = session.render((edit provider) => with ui.View = edit provider {
-    view.centered(() => searching_page(shop))
+    layout.centered(() => searching_page(shop))
   })
 
   var display = tui.Display.new(tui.Modes { palette: ScreenIo.palette() })
@@ -162,7 +164,7 @@ fn announce_search(shop: Workshop) {
 
 fn searching_page(shop: Workshop) {
   note = Note { text: "Searching for a way to shelter. This can take a few seconds." }
-  show_design(shop, note, view.legend)
+  show_design(shop, note, layout.legend)
 }
 
 fn trial_page(edit shop: Workshop) {

@@ -11,22 +11,26 @@ const roll_time = 50ms  // for each square
 
 // This runs again after every key or timer, so it changes the state only inside a handler.
 pub fn show(edit app: App) {
-  layout.centered(() => game_page(edit app, is_trial: false))
+  layout.centered(() => {
+    game_page(edit app)
+    numbers = if app.scenes.size == 1 { "1" } else { "1-{app.scenes.size}" }
+    key_help(app, way_out: (numbers, "scene"), farewell: "Can you earn a ★ in every scene?")
+  })
+
   if ui.is_pressed(:char('q')) { ui.quit() }
 }
 
-// A trial is a design that's being played from the workshop.
-pub fn game_page(edit app: App, is_trial: Bool) {
-  if app.is_guide_open { guide_page(edit app) } else { scene_page(edit app, is_trial) }
+// Shows a game and takes its keys. It leaves room below for `key_help`.
+pub fn game_page(edit app: App) {
+  if app.is_guide_open { guide_page(edit app) } else { scene_page(edit app) }
 }
 
 fn guide_page(edit app: App) {
   ui.panel("Rules and word list", height: :fill, () => guide.show())
-  key_row([("Up and Down", "scroll"), ("Esc", "go back")])
   if is_canceled() or ui.is_pressed(:char('?')) { app.is_guide_open = false }
 }
 
-fn scene_page(edit app: App, is_trial: Bool) {
+fn scene_page(edit app: App) {
   if app.roll is not none and ui.every("roll", roll_time) { app.roll_on() }
 
   scene = app.game.scene
@@ -36,9 +40,9 @@ fn scene_page(edit app: App, is_trial: Bool) {
 
   if pressed.arrow() is some(direction) { app.go(direction) }
   match app.mode {
-    :walking => walking_keys(edit app, is_trial)
+    :walking => walking_keys(edit app)
     :choosing(_) => choosing_keys(edit app)
-    :placing(lifted) => placing_keys(edit app, lifted)
+    :placing(_) => placing_keys(edit app)
   }
 }
 
@@ -67,7 +71,7 @@ fn side_panel(app: App) {
 fn is_confirmed() -> Bool { ui.is_pressed(:char(' ')) or ui.is_pressed(:enter) }
 fn is_canceled() -> Bool { ui.is_pressed(:escape) or ui.is_pressed(:backspace) }
 
-fn walking_keys(edit app: App, is_trial: Bool) {
+fn walking_keys(edit app: App) {
   if ui.is_pressed(:char('h')) { app.ask_for_hint() }
   if ui.is_pressed(:char('?')) { app.is_guide_open = true }
   if ui.is_pressed(:char('u')) { app.undo() }
@@ -77,37 +81,56 @@ fn walking_keys(edit app: App, is_trial: Bool) {
   }
 
   if not app.game.board.is_won() {
-    key_row([("Arrows", "walk and push"), ("Space", "move a letter"), ("h", "hint")])
     if is_confirmed() { app.confirm() }
-  } else if app.scenes.get(app.current + 1) is some(next) {
-    key_row([("Enter", "go on to {next.title}")])
+  } else if app.current + 1 < app.scenes.size {
     if is_confirmed() { app.open(app.current + 1) }
-  } else {
-    key_row([("The end.", if is_trial { "" } else { "Can you earn a ★ in every scene?" })])
   }
-
-  numbers = if app.scenes.size == 1 { "1" } else { "1-{app.scenes.size}" }
-  key_row([
-    ("u", "undo"),
-    ("r", "restart"),
-    if is_trial { ("Esc", "back to the design") } else { (numbers, "scene") },
-    ("?", "rules and word list"),
-    ("q", "quit"),
-  ])
 }
 
 fn choosing_keys(edit app: App) {
-  key_row([("Arrows", "choose a letter"), ("Space", "lift it")])
-  key_row([("a-z", "jump to that letter"), ("Esc", "go back to walking")])
   if pressed.letter() is some(letter) { app.jump_to(letter) }
   if is_confirmed() { app.confirm() }
   if is_canceled() { app.cancel() }
 }
 
-fn placing_keys(edit app: App, lifted: Lifted) {
-  place = "choose a place ({lifted.chosen + 1} of {lifted.shifts.size})"
-  key_row([("Arrows", place), ("Space", "put it here")])
-  key_row([("Esc", "put it back")])
+fn placing_keys(edit app: App) {
   if is_confirmed() { app.confirm() }
   if is_canceled() { app.cancel() }
+}
+
+// Lists the game's keys. `way_out` is the key that leaves this scene and what it does, and
+// `farewell` is said once the last scene is won.
+pub fn key_help(app: App, way_out: (Str, Str), farewell: Str = "") {
+  if app.is_guide_open {
+    return key_row([("Up and Down", "scroll"), ("Esc", "go back")])
+  }
+
+  match app.mode {
+    :walking => {
+      if not app.game.board.is_won() {
+        key_row([("Arrows", "walk and push"), ("Space", "move a letter"), ("h", "hint")])
+      } else if app.scenes.get(app.current + 1) is some(next) {
+        key_row([("Enter", "go on to {next.title}")])
+      } else {
+        key_row([("The end.", farewell)])
+      }
+
+      key_row([
+        ("u", "undo"),
+        ("r", "restart"),
+        way_out,
+        ("?", "rules and word list"),
+        ("q", "quit"),
+      ])
+    }
+    :choosing(_) => {
+      key_row([("Arrows", "choose a letter"), ("Space", "lift it")])
+      key_row([("a-z", "jump to that letter"), ("Esc", "go back to walking")])
+    }
+    :placing(lifted) => {
+      place = "choose a place ({lifted.chosen + 1} of {lifted.shifts.size})"
+      key_row([("Arrows", place), ("Space", "put it here")])
+      key_row([("Esc", "put it back")])
+    }
+  }
 }

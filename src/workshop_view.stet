@@ -168,7 +168,10 @@ fn searching_page(shop: Workshop) {
 }
 
 fn trial_page(edit shop: Workshop) {
-  shop.play_trial((edit trial) => view.game_page(edit trial, is_trial: true))
+  shop.play_trial((edit trial) => {
+    view.game_page(edit trial)
+    view.key_help(trial, way_out: ("Esc", "back to the design"))
+  })
 
   // The guide and a letter's cursor have each had their chance to take Esc by now.
   if ui.is_pressed(:escape) { shop.end_trial() }

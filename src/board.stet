@@ -254,27 +254,19 @@ pub fn Board.moved_by_step(self, from: Square, direction: Direction) -> Size? {
 // The traveler goes one square. That pushes a word that's there, or if it's open water, sails the
 // word that's underfoot.
 pub fn Board.step(self, direction: Direction) -> Board {
-  // A step respells nothing, and moves only a word that slides, rolls or floats.
-  claim if succeeds {
-    result.things.size == @things.size and every i, thing in @things {
-      result.things[i].word == thing.word
-        and (result.things[i].start == thing.start or thing.kind() is :slides | :rolls | :floats)
-    }
-  }
-
-  claim if succeeds { has_same_letters(result, self) }
-
-  // No step moves two words.
-  claim if succeeds {
-    every i, thing in @things {
-      every j in 0..i { result.things[i] == thing or result.things[j] == @things[j] }
-    }
-  }
-
   // It does just what the rule says, and is only refused if no board could be the result.
   claim if succeeds { rules.is_step(self, direction, result) }
   claim every after: Board {
     if rules.is_step(self, direction, after) { succeeds and result == after }
+  }
+
+  // The rule says neither of these outright, so they'd catch a mistake in it. No letter is made or
+  // lost, and no step moves two words.
+  claim if succeeds { has_same_letters(result, self) }
+  claim if succeeds {
+    every i, thing in @things {
+      every j in 0..i { result.things[i] == thing or result.things[j] == @things[j] }
+    }
   }
 
   var things = copy @things
@@ -315,38 +307,7 @@ pub fn Board.shift(self, shift: Shift) -> Board {
   require shift.giver < @things.size and shift.offset < @things[shift.giver].word.size()
   require shift.receiver < @things.size and shift.gap <= @things[shift.receiver].word.size()
 
-  claim if succeeds { has_same_letters(result, self) }
-
-  // The letter goes where it was asked to, and nothing else changes.
-  claim if succeeds {
-    from = @things[shift.giver].word.letters()
-    to = @things[shift.receiver].word.letters()
-    result.things.size == @things.size
-      and result.grid == @grid
-      and result.traveler == @traveler
-      and result.things[shift.giver].word.letters()
-        == from[..shift.offset] + from[shift.offset + 1..]
-      and result.things[shift.receiver].word.letters()
-        == to[..shift.gap] + [from[shift.offset]] + to[shift.gap..]
-      and every i, thing in @things {
-        result.things[i].start == thing.start
-          and (i == shift.giver or i == shift.receiver or result.things[i] == thing)
-      }
-  }
-
-  // Whatever square a word has gained, it has to itself.
-  claim if succeeds {
-    every i, thing in @things {
-      every square: Square {
-        if result.things[i].covers(square) and not thing.covers(square) {
-          square != @traveler
-            and every j, other in result.things { j == i or not other.covers(square) }
-        }
-      }
-    }
-  }
-
-  // It's only refused if no board could be the result.
+  // It does just what the rule says, and is only refused if no board could be the result.
   claim if succeeds { rules.is_shift(self, shift, result) }
   claim every after: Board {
     if rules.is_shift(self, shift, after) { succeeds and result == after }
@@ -356,6 +317,20 @@ pub fn Board.shift(self, shift: Shift) -> Board {
   claim every after: Board {
     if after.grid == @grid and rules.respells(@things, shift, after.things) {
       (succeeds and result.things == after.things) or (fails reason and reason.is_about_traveler())
+    }
+  }
+
+  // The rule says neither of these outright, so they'd catch a mistake in it. No letter is made or
+  // lost, and whatever square a word has gained, it has to itself.
+  claim if succeeds { has_same_letters(result, self) }
+  claim if succeeds {
+    every i, thing in @things {
+      every square: Square {
+        if result.things[i].covers(square) and not thing.covers(square) {
+          square != @traveler
+            and every j, other in result.things { j == i or not other.covers(square) }
+        }
+      }
     }
   }
 

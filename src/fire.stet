@@ -6,10 +6,6 @@ import ./things { Thing }
 
 // Returns the words that burn, and those that kindle from them through any chain of neighbors.
 pub fn burning(things: [Thing]) -> List<Thing> {
-  claim every thing in things {
-    if thing.kind() is :burns { result.has(thing) }
-  }
-
   claim every thing: Thing { result.has(thing) == is_on_fire(things, thing) }
 
   var alight = things.filter(thing => thing.kind() is :burns), done = 0

@@ -11,9 +11,7 @@ pub type Scene {
   pub readonly fewest_moves: Size,
   pub readonly solution: List<Action>,
 }
-  // Every scene can be solved.
-  claim rules.wins(@start, @solution)
-  // That takes par, and no plan takes fewer moves.
+  // Every scene can be solved at par, and no plan takes fewer moves.
   claim rules.wins_in(@start, @solution, @fewest_moves)
   claim rules.needs_at_least(@start, @fewest_moves)
 
@@ -29,14 +27,15 @@ pub fn Scene.new(title: Str, story: Str, start: Board, work_limit: Int = work.li
     result.title == title and result.story == story and result.start == start
   }
 
-  claim if fails NoPar.no_way { not rules.can_be_won(start) }
-
   // The verdict is the solver's, which never sees the title or the story.
   claim match solver.solve(start, work_limit).verdict {
     :way(way) => succeeds and result.fewest_moves == way.moves
     :no_way => fails NoPar.no_way
     :cannot_tell => fails NoPar.cannot_tell
   }
+
+  // That trusts the solver. This says, without it, that no scene that can be won gets "no way".
+  claim if fails NoPar.no_way { not rules.can_be_won(start) }
 
   Finding.new(start, work_limit).scene(title, story)
 }

@@ -40,16 +40,13 @@ fn lines_of(file: [u8]) -> List<[u8]> {
 }
 
 fn read_prose(text: [u8], prose: Prose) -> Text {
-  (line, name, min_size, max_size) = (prose.line, prose.name, prose.min_size, prose.max_size)
-  if not is_printable(text) {
-    fail Mistake { line, problem: "the {name} can only have printable ASCII characters" }
+  flaw = prose.flaw_in(text) else return text.utf8_lossy()
+  rule = match flaw {
+    :unprintable => "can only have printable ASCII characters"
+    :too_short | :too_long => "has to have {prose.min_size} to {prose.max_size} characters"
   }
 
-  if not min_size <= text.size <= max_size {
-    fail Mistake { line, problem: "the {name} has to have {min_size} to {max_size} characters" }
-  }
-
-  text.utf8_lossy()
+  fail Mistake { line: prose.line, problem: "the {prose.name} {rule}" }
 }
 
 fn read_map(rows: [[u8]]) -> Board {

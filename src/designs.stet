@@ -18,7 +18,15 @@ pub table Prose | line: Int | min_size: Size | max_size: Size {
   story         | 2         | 0              | 200
 }
 
-fn is_printable(text: [u8]) -> Bool { text.all(byte => byte is ' '..='~') }
+pub type Flaw = unprintable | too_short | too_long
+
+// Returns why this text can't be the title or the story, whether it's typed or read from a file.
+fn Prose.flaw_in(self, text: [u8]) -> Flaw? {
+  if not text.all(byte => byte is ' '..='~') { return :unprintable }
+  if text.size < @min_size { return :too_short }
+  if text.size > @max_size { return :too_long }
+  none
+}
 
 pub type Design { pub readonly title: Text, pub readonly story: Text, pub readonly board: Board }
 
@@ -52,9 +60,7 @@ pub type BadEdit =
   | overlap(Word, Word)
   | on_traveler(Word)
   | beside_fire
-  | unprintable(Prose)
-  | too_short(Prose)
-  | too_long(Prose)
+  | flawed(Prose, Flaw)
 
 spec fn Design.has_same_setting(self, other: Design) -> Bool {
   @title == other.title and @story == other.story and @board.grid == other.board.grid
@@ -115,14 +121,12 @@ pub fn Design.with_prose(self, prose: Prose, text: Str) -> Design {
       and result.story == (if prose is :story { text } else { @story[..] })
   }
 
-  // It takes just what a file can have.
+  // It takes just what a file can have. The numbers are written out to catch a slip in `Prose`.
   claim succeeds
     == ((every byte in text.bytes { 32 <= byte <= 126 })
       and if prose is :title { 1 <= text.size <= 17 } else { text.size <= 200 })
 
-  if not is_printable(text) { fail BadEdit.unprintable(prose) }
-  if text.size < prose.min_size { fail BadEdit.too_short(prose) }
-  if text.size > prose.max_size { fail BadEdit.too_long(prose) }
+  if prose.flaw_in(text) is some(flaw) { fail BadEdit.flawed(prose, flaw) }
   match prose {
     :title => Design { ..self, title: text }
     :story => Design { ..self, story: text }

@@ -89,13 +89,13 @@ test "an edit is allowed just when the same change to the file is, and is saved 
 }
 
 test "a title or a story that a file couldn't hold is refused" {
-  expect design(ford).with_prose(:title, "") fails :too_short(:title)
-  expect design(ford).with_prose(:title, "Eighteen letters!!") fails :too_long(:title)
-  expect design(ford).with_prose(:story, "s".repeat(201)) fails :too_long(:story)
+  expect design(ford).with_prose(:title, "") fails :flawed(:title, :too_short)
+  expect design(ford).with_prose(:title, "Eighteen letters!!") fails :flawed(:title, :too_long)
+  expect design(ford).with_prose(:story, "s".repeat(201)) fails :flawed(:story, :too_long)
 
   prose = each(Prose.all)
   for text in ["Café", "a\tb", "a\n@", "a\r", "\x7f"] {
-    expect design(ford).with_prose(prose, text) fails BadEdit.unprintable(prose)
+    expect design(ford).with_prose(prose, text) fails BadEdit.flawed(prose, :unprintable)
   }
 }
 

@@ -55,9 +55,9 @@ pub fn bad_edit(reason: BadEdit) -> Text {
     :on_traveler(word) =>
       "The traveler would overlap the {word.text()}, and has to start on an empty square."
     :beside_fire => "The traveler can't start beside a fire."
-    :unprintable(prose) => "A {prose.name} can only have printable ASCII characters."
-    :too_short(prose) => "A {prose.name} can't be empty."
-    :too_long(prose) => "A {prose.name} can't have more than {prose.max_size} characters."
+    :flawed(prose, :unprintable) => "A {prose.name} can only have printable ASCII characters."
+    :flawed(prose, :too_short) => "A {prose.name} can't be empty."
+    :flawed(prose, :too_long) => "A {prose.name} can't have more than {prose.max_size} characters."
   }
 }
 

@@ -141,6 +141,12 @@ fn Design.with_board(self, things: [Thing], traveler: Square) -> Design {
   }
 
   in_order = things.sorted_by(thing => (thing.start.row, thing.start.column))
-  edited = Board.new(@board.grid, in_order, traveler) catch _ { fail BadEdit.beside_fire }
+  edited = Board.new(@board.grid, in_order, traveler) catch reason {
+    // Each edit has seen to it that everything is on the board and no words overlap, and the
+    // traveler is on an empty square. That leaves just one rule to break.
+    if reason is not :too_hot(_) { panic("only heat can refuse a board that a file could hold") }
+    fail BadEdit.beside_fire
+  }
+
   Design { ..self, board: edited }
 }

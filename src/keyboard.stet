@@ -2,8 +2,8 @@
 import screen_io { ScreenIo }
 
 const escape: u8 = 0x1b
-const ctrl_h: u8 = 0x08  // Some terminals send this for Backspace.
-const backspace: u8 = 0x7f
+const ctrl_h = "\x08"
+const backspace = "\x7f"
 
 // This is how kitty's protocol sends it, which can't be taken for Esc.
 const alt_escape = "\x1b[27;3u"
@@ -21,9 +21,14 @@ pub Keyboard is ScreenIo {
   }
 }
 
+fn mended(typed: [u8]) -> List<u8> { with_alt_mended(with_backspace_mended(typed)) }
+
+// Some terminals send Ctrl-H for Backspace.
+fn with_backspace_mended(typed: [u8]) -> List<u8> { typed.replace(ctrl_h, backspace) }
+
 // An Esc that's followed at once by another key is Alt. But if that key is Esc too, as in Alt-Esc,
-// term_ui would act on both.
-fn mended(typed: [u8]) -> List<u8> {
+// term_ui would act on both. So a run of Escs, with any key that ends it, becomes one key with Alt.
+fn with_alt_mended(typed: [u8]) -> List<u8> {
   var keys = List<u8>(), escapes = 0
   for byte in typed {
     if byte == escape {
@@ -31,7 +36,7 @@ fn mended(typed: [u8]) -> List<u8> {
     } else {
       // A key such as an arrow has an Esc of its own, after the one for Alt.
       keys.grow_by(min(escapes, if byte is '[' | 'O' { 2 } else { 1 }), escape)
-      keys.push(if byte == ctrl_h { backspace } else { byte })
+      keys.push(byte)
       escapes = 0
     }
   }

@@ -58,7 +58,7 @@ fn run_on_screen<S: Copy + Owned>(
       ui.run(
         edit state,
         screen_options,
-        (edit draft, edit provider) => show(edit draft, edit provider, screen),
+        (edit current, edit provider) => show(edit current, edit provider, screen),
       )
     }
   }) catch e {
@@ -111,11 +111,14 @@ fn play(files: [cli.File]) -> u8 {
   }
 
   if loaded.size < files.size { return 1 }
-  app = App.new(if files.is_empty() { built_in.all_scenes() } else { loaded })
-  run_on_screen(app, (edit draft, edit provider, _) => with ui.View = edit provider {
-    view.show(edit draft)
+  initial = App.new(if files.is_empty() { built_in.all_scenes() } else { loaded })
+  run_on_screen(initial, (edit app, edit provider, _) => with ui.View = edit provider {
+    view.show(edit app)
   })
 }
+
+// A workshop, and the file that it saves to.
+type Editor { shop: Workshop, file: SceneFile }
 
 fn open_workshop(file: cli.File) -> u8 {
   (design, opened) = scene_files.load_or_begin(file.path()) catch complaint {
@@ -123,8 +126,8 @@ fn open_workshop(file: cli.File) -> u8 {
     return 1
   }
 
-  state = (Workshop.new(design), opened)
-  run_on_screen(state, (edit draft, edit provider, screen) => with ui.View = edit provider {
-    with ScreenIo = screen.io() { workshop_view.show(edit draft.0, edit draft.1) }
+  initial = Editor { shop: Workshop.new(design), file: opened }
+  run_on_screen(initial, (edit editor, edit provider, screen) => with ui.View = edit provider {
+    with ScreenIo = screen.io() { workshop_view.show(edit editor.shop, edit editor.file) }
   })
 }

@@ -1,7 +1,7 @@
 // What the game shows, and what each of its keys does.
 import extra/term_ui as ui
 import extra/tui { Frame }
-import ./app { App, Lifted, Note }
+import ./app { App, Note }
 import ./guide
 import ./landscape
 import ./layout { bold, dim, key_row }

@@ -13,7 +13,7 @@ pub fn Mistake.text(self) -> Text {
 }
 
 pub fn read(file: [u8]) -> Design {
-  if file.trim().is_empty() { fail Mistake { line: none, problem: "the file is empty" } }
+  if file.all(byte => byte.is_space()) { fail Mistake { line: none, problem: "the file is empty" } }
   lines = lines_of(file)
   [title, story, _, ..] = lines else fail Mistake {
     line: none,

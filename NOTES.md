@@ -21,7 +21,7 @@ None.
 
 ## Other rules that a player would notice
 ### Playing
-- A letter can move between any two words in the scene, wherever the traveler stands, but not within its own word.
+- A letter can't be moved within its own word.
 - A word can be pushed over flat ground, but it can't grow onto it.
 - Fire uses nothing up, and a dry word burns only for as long as it touches one that's on fire. Neither heat nor fire passes across a corner.
 - A push moves one word, never a chain. The traveler steps into the square that it left.
